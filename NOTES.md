@@ -1,0 +1,16 @@
+# Notes
+
+## Open questions
+SPEC.md leaves these open. Each is decided for now in the way that's given.
+
+- **Does a timeout of 0 mean "no limit" or "give up at once"?** Go's own libraries use both. It's read as no limit, which can't make the wait too short, and the report says so.
+- **Does work stop when its caller gives up?** The file doesn't say, so requests are counted as if it never does: every retry is sent, whatever deadline has passed. The count can be too high for a system that cancels, but not too low.
+- **Does a service take time of its own between its calls?** Only what its `work` lines say. But a service with no steps at all is unknown, and may hang.
+
+## Rules that must always hold
+1. The wait that I'm shown is never shorter than one that my system could produce, and it's no longer than the worst of them.
+2. A missing timeout is never read as zero. A wait is called unbounded exactly when nothing above or below it limits it.
+3. A duration means what it means to Go, and a negative one is refused.
+4. A bad duration, a circular call or an overflowing total gives me a line to look at, and no numbers.
+5. No more requests can land on a service than I'm told.
+6. I'm told of every retry that a deadline could cut off.
