@@ -1,0 +1,77 @@
+const ms = 1_000_000
+
+fn kind_of(text: Str) -> Kind { (parse(1, text) else panic("expected a statement")).kind }
+
+fn refusal(text: Str) -> Text {
+  _ = parse(7, text) catch problem {
+    expect problem.line == 7
+    return problem.message
+  }
+
+  "accepted"
+}
+
+test "each kind of line is read" {
+  expect parse(1, each("", "  \t", "# call db")) is none
+  expect kind_of(each("service api", "service api:")) == :service("api")
+  expect kind_of("  work 5ms  # parsing") == :work(:at_most(5 * ms))
+  expect kind_of("work unknown") == :work(:unlimited)
+  expect kind_of("sequence") == :sequence
+  expect parse(3, "parallel: deadline 2ms")
+    == Statement { line: 3, kind: :parallel, deadline: :at_most(2 * ms) }
+}
+
+test "settings can be pasted from several kinds of configuration" {
+  text = each(
+    "call db:5432 timeout 2ms retries 2 pause 1ms, 3ms",
+    "call db:5432 pause 1ms,3ms, attempts: 3, timeout: '2ms'",
+    "call \"db:5432\" timeout=\"2ms\" retries = 2 pause=1ms , 3ms,",
+  )
+
+  policy = Policy { timeout: :at_most(2 * ms), attempts: 3, pauses: [1 * ms, 3 * ms] }
+  expect kind_of(text) == :call("db:5432", policy)
+}
+
+test "a timeout that's missing, none or zero is no limit" {
+  kind = Kind.call("db", Policy { timeout: :unlimited })
+  expect parse(1, each("call db", "call db timeout none")) == Statement { line: 1, kind }
+  expect parse(1, each("call db timeout 0", "call db timeout 0.1ns", "call db deadline 0s"))
+    == Statement { line: 1, kind, deadline: :unlimited, has_zero_limit: true }
+}
+
+test "no value can be negative" {
+  for start in ["work", "service a deadline", "call a timeout", "call a retries 2 pause 1s,"] {
+    expect refusal("{start} -1s").ends_with("can't be negative, and it's -1s")
+  }
+
+  expect refusal("call a retries -1") == "retries can't be negative, and it's -1"
+  expect refusal("call a attempts -1") == "attempts can't be negative, and it's -1"
+}
+
+test "a line that could be misread is refused" {
+  for (text, start) in [
+    ("cal db", "a line starts with service, call, work, parallel or sequence, and not \"cal\""),
+    ("call", "\"call\" needs a service's name"),
+    ("service \"\"", "\"service\" needs a service's name"),
+    ("call db timeout", "\"timeout\" needs a duration"),
+    ("call db timeout \"\"", "bad timeout: invalid duration \"\""),
+    ("call db timeout 30", "bad timeout: missing unit in duration \"30\""),
+    ("call db timeout 1m 30s", "expected timeout, retries, attempts, pause or deadline"),
+    ("call db retries 1 pause 1m 30s", "expected timeout, retries, attempts, pause or deadline"),
+    ("call db retries 1 pause 0,5s", "bad pause: unknown unit"),
+    ("call db timeout 1s timeout 2s", "timeout is given twice"),
+    ("call db retries 1 attempts 2", "give retries or attempts, but not both"),
+    ("call db pause 1s", "there's a pause between attempts, so say how many"),
+    ("call db attempts 0", "attempts includes the first try"),
+    ("call db retries 1,000", "retries has to be a whole number"),
+    ("call db retries 9223372036854775807", "overflow"),
+    ("call db attempts 99999999999999999999", "overflow"),
+    ("service api timeout 1s", "only a call takes \"timeout\""),
+  ] {
+    expect refusal(text).starts_with(start)
+  }
+}
+
+test "any line is read or refused, without a panic" (text: Text) {
+  _ = refusal(each("", "call db ", "call db retries 1 pause ") + text)
+}
