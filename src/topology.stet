@@ -1,0 +1,121 @@
+// The described system, with each call linked to its service and no circular calls.
+import graph
+import ./durations { Bound }
+import ./outline { Entry }
+import ./problem { Problem }
+import ./statement { Kind }
+
+// One line of the file. A service is a step too, which runs its parts in sequence.
+pub data Step {
+  line: Int,
+  kind: Kind,
+  deadline: Bound,  // for the whole step, with any retries
+  has_zero_limit: Bool,
+  service: Text,      // the service that this line declares or belongs to
+  depth: Size,        // how deeply it's indented in that service
+  parts: List<Size>,  // the positions of what it waits for. For a call, that's the service.
+} where kind is not :call(_, _) or parts.size == 1
+
+// A step comes after all of its parts. So one pass forward works upward from the dependencies, and
+// one pass backward works down to them, however many paths lead to a shared service.
+pub data Topology { steps: List<Step> }
+  where every at, step in steps {
+    every part in step.parts { part < at }
+  }
+
+pub fn parse(text: Str) -> Topology {
+  entries = outline.parse(text)
+  if entries.is_empty() {
+    fail Problem { line: 1, message: "there's no service here. Start with \"service NAME\"" }
+  }
+
+  services = index_services(entries)
+  parts = entries.map(entry => parts_of(entry, services))
+  order = graph.Graph.of_lists(parts).reverse_toposort() catch cycle {
+    fail circular_call(entries, cycle)
+  }
+
+  var positions = List.filled(entries.size, Size(0))
+  for position, at in order { positions[at] = position }
+
+  Topology { steps: order.map(at => step_of(entries[at], parts[at].map(part => positions[part]))) }
+}
+
+fn index_services(entries: [Entry]) -> Map<Text, Size> {
+  var services = Map<Text, Size>()
+  for at, entry in entries {
+    :service(name) = entry.statement.kind else continue
+    if services.get(name) is some(first) {
+      fail Problem {
+        line: entry.statement.line,
+        message: "{name} is already described on line {entries[first].statement.line}",
+      }
+    }
+
+    services[name] = at
+  }
+
+  services
+}
+
+// A service has to be declared, or a misspelled name would hide all that the real one calls.
+fn parts_of(entry: Entry, services: Map<Text, Size>) -> List<Int> {
+  :call(name, _) = entry.statement.kind else return entry.children.map(child => Int(child))
+  service = services.get(name) else fail Problem {
+    line: entry.statement.line,
+    message: "there's no service named {name}. Check the spelling, or add \"service {name}\"",
+  }
+
+  [service]
+}
+
+fn step_of(entry: Entry, take parts: List<Size>) -> Step {
+  Step {
+    line: entry.statement.line,
+    kind: entry.statement.kind,
+    deadline: entry.statement.deadline,
+    has_zero_limit: entry.statement.has_zero_limit,
+    service: entry.service,
+    depth: entry.depth,
+    parts,
+  }
+}
+
+// Lists the calls around the circle, and points to the last of them.
+fn circular_call(entries: [Entry], cycle: graph.Cycle) -> Problem {
+  var calls = List<Text>(), line = 0
+  for at in cycle.nodes {
+    entry = entries[at]
+    :call(name, _) = entry.statement.kind else continue
+    line = entry.statement.line
+    calls.push("{entry.service} calls {name} on line {line}")
+  }
+
+  Problem { line, message: "circular call: {calls.join(", ")}" }
+}
+
+pub fn Topology.find_service(self, name: Str) -> Size? {
+  @steps.find_where(step => step.kind is :service(_) and step.service == name)
+}
+
+// The positions of all the steps, in the file's order.
+pub fn Topology.in_file_order(self) -> List<Size> {
+  List.filled_by(@steps.size, at => Size(at)).sorted_by(at => @steps[at].line)
+}
+
+// Where a request starts unless the user chooses: the first service that calls others and that
+// nobody calls, so that the file can be written in any order. With no calls, it's the first
+// service.
+pub fn Topology.default_start(self) -> Size {
+  var callers = Set<Text>(), called = Set<Text>()
+  for step in @steps {
+    :call(name, _) = step.kind else continue
+    callers.add(step.service)
+    called.add(name)
+  }
+
+  // A service's own line comes before the lines of its steps.
+  order = @in_file_order()
+  order.first_where(at => callers.has(@steps[at].service) and not called.has(@steps[at].service))
+    else order[0]
+}

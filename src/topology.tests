@@ -1,0 +1,39 @@
+fn refusal(text: Str) -> Text {
+  _ = parse(text) catch problem { return "{problem.line}: {problem.message}" }
+  "accepted"
+}
+
+fn Topology.start_name(self) -> Str { @steps[@default_start()].service }
+
+test "two calls to one service share it" {
+  system = parse("service api\n call db\n call db\nservice db\n work 1s")
+  db = system.find_service("db") else panic("db is declared")
+  calls = system.steps[system.default_start()].parts.map(part => system.steps[part])
+  expect calls.map(call => call.line) == [2, 3]
+  expect calls.all(call => call.parts == [db])
+  expect system.find_service("cache") is none
+}
+
+test "a request starts at the service that nobody calls, wherever it's written" {
+  expect parse("service spare\nservice db\nservice api\n call db").start_name() == "api"
+  expect parse("service b\n call c\nservice a\n call b\nservice c").start_name() == "a"
+  expect parse("service b\n call c\nservice a\n call c\nservice c").start_name() == "b"
+  expect parse("service b\nservice a").start_name() == "b"
+}
+
+test "a circular call is refused, with each call in the circle" {
+  expect refusal("service a\n call a") == "2: circular call: a calls a on line 2"
+  expect refusal("service top\n call a\nservice a\n parallel\n  call b\nservice b\n call a")
+    == "7: circular call: a calls b on line 5, b calls a on line 7"
+}
+
+test "a circle is refused even under a timeout, or apart from the other services" {
+  expect refusal("service a\n call a timeout 1s").starts_with("2: circular call")
+  expect refusal("service a\n call b\nservice b\nservice c\n call c").starts_with("5: circular")
+}
+
+test "each service is described exactly once" {
+  expect refusal("service a\n call bb\nservice b").starts_with("2: there's no service named bb")
+  expect refusal("service a\n\nservice a") == "3: a is already described on line 1"
+  expect refusal("# nothing yet\n").starts_with("1: there's no service here")
+}
