@@ -72,6 +72,12 @@ pub fn Bound.exceeds(self, other: Bound) -> Bool {
 }
 
 pub fn shorter(a: Bound, b: Bound) -> Bound {
+  claim match (a, b) {
+    (:at_most(x), :at_most(y)) => result == :at_most(min(x, y))
+    (:unlimited, _) => result == b
+    (_, :unlimited) => result == a
+  }
+
   if a.exceeds(b) { b } else { a }
 }
 

@@ -1,7 +1,10 @@
 // The worst-case wait for each step, from the limits at and below it.
+part proofs/waits
+
 import ./durations { Bound, Nanos, longer, shorter }
-import ./policy { Policy }
+import ./policy { Policy, more_attempts_take_longer, paused }
 import ./problem { Problem }
+import ./runs { Run, can_happen, is_within, waited }
 import ./topology { Step, Topology }
 
 pub data Timing {
@@ -11,8 +14,22 @@ pub data Timing {
 
 // Returns a Timing for each of the system's steps.
 pub fn worst_cases(system: Topology) -> List<Timing> {
+  // **Never too short.** However a step runs, it ends within the wait that's given for it.
+  claim if succeeds {
+    every at in 0..result.size {
+      every run: Run {
+        if can_happen(system.steps, at, run) { is_within(run.took, result[at].wait) }
+      }
+    }
+  }
+
+  // Each wait is exactly what the rule gives.
+  claim if succeeds { follows_rule(system.steps, result) }
+
   var timings = List<Timing>()
-  for step in system.steps {
+  for at, step in system.steps {
+    invariant follows_rule(system.steps[..at], timings)
+
     needed = time_needed(step, step.parts.map(part => timings[part].wait)) else fail Problem {
       line: step.line,
       message: "overflow: the waits here add up to more than 292 years, the most that Go can hold",
@@ -21,12 +38,23 @@ pub fn worst_cases(system: Topology) -> List<Timing> {
     timings.push(Timing { needed, wait: shorter(needed, step.deadline) })
   }
 
+  prove follows_rule(system.steps, timings)
+  prove every at in 0..timings.size {
+    every run: Run {
+      if can_happen(system.steps, at, run) { is_within(run.took, timings[at].wait) }
+    }
+  } by {
+    no_run_takes_longer(system, timings, at, run)
+  }
+
   timings
 }
 
 // `waits` has the wait for each of the step's parts. Returns none if the total overflows.
 fn time_needed(step: Step, waits: [Bound]) -> Bound? {
   require waits.size == step.parts.size
+
+  claim if result is some(needed) { is_worst_case(step, waits, needed) }
 
   match step.kind {
     :work(time) => time
@@ -38,8 +66,16 @@ fn time_needed(step: Step, waits: [Bound]) -> Bound? {
 }
 
 fn in_sequence(waits: [Bound]) -> Bound? {
+  claim if waits.has(:unlimited) {
+    result == :unlimited
+  } else {
+    is_checked(result, waits.sum(nanos_in))
+  }
+
   var total: i128 = 0
-  for wait in waits {
+  for at, wait in waits {
+    invariant total == waits[..at].sum(nanos_in) and not waits[..at].has(:unlimited)
+
     :at_most(nanos) = wait else return :unlimited
     total += i128(nanos)
   }
@@ -48,6 +84,9 @@ fn in_sequence(waits: [Bound]) -> Bound? {
 }
 
 fn in_parallel(waits: [Bound]) -> Bound {
+  claim every wait in waits { not wait.exceeds(result) }
+  claim waits.has(result) or result == :at_most(0)
+
   var longest = Bound.at_most(0)
   for wait in waits { longest = longer(longest, wait) }
   longest
@@ -55,6 +94,55 @@ fn in_parallel(waits: [Bound]) -> Bound {
 
 // At worst, every attempt fails at the last moment that it can.
 fn with_retries(policy: Policy, service_wait: Bound) -> Bound? {
+  claim match shorter(service_wait, policy.timeout) {
+    :at_most(each) =>
+      is_checked(result, policy.attempts * each + paused(policy.pauses, policy.attempts))
+    :unlimited => result == :unlimited
+  }
+
   :at_most(each) = shorter(service_wait, policy.timeout) else return :unlimited
   :at_most(try Nanos.of(policy.time_through(policy.attempts, each)))
+}
+
+spec fn nanos_in(bound: Bound) -> Int {
+  if bound is :at_most(nanos) { nanos } else { 0 }
+}
+
+// The answer is the exact total, and it's none only if that doesn't fit.
+spec fn is_checked(answer: Bound?, total: Int) -> Bool {
+  if total > Int.max_value() {
+    answer is none
+  } else {
+    answer is some(:at_most(nanos)) and nanos == total
+  }
+}
+
+spec fn is_worst_case(step: Step, waits: [Bound], needed: Bound) -> Bool {
+  match step.kind {
+    :work(time) => needed == time
+    :service(_) if waits.size == 0 => needed == :unlimited
+    :service(_) | :sequence => if waits.has(:unlimited) {
+      needed == :unlimited
+    } else {
+      is_checked(needed, waits.sum(nanos_in))
+    }
+    :parallel => (every wait in waits { not wait.exceeds(needed) })
+      and (waits.has(needed) or needed == :at_most(0))
+    :call(_, policy) => waits.size == 1 and match shorter(waits[0], policy.timeout) {
+      :at_most(each) =>
+        is_checked(needed, policy.attempts * each + paused(policy.pauses, policy.attempts))
+      :unlimited => needed == :unlimited
+    }
+  }
+}
+
+spec fn waits_of(parts: [Size], timings: [Timing]) -> [Bound] {
+  parts.map(part => if part < timings.size { timings[part].wait } else { Bound.unlimited })
+}
+
+spec fn follows_rule(steps: [Step], timings: [Timing]) -> Bool {
+  timings.size == steps.size and every at, step in steps {
+    is_worst_case(step, waits_of(step.parts, timings), timings[at].needed)
+      and timings[at].wait == shorter(timings[at].needed, step.deadline)
+  }
 }
