@@ -56,38 +56,50 @@ fn cut_to(time: Int, limit: Bound) -> Int {
 }
 
 // One time that a step ran.
-pub data Visit { at: Size, took: Int }
+pub data Visit { at: Size, took: Int, above: Above }
+
+// What lies between the start of the request and a visit.
+pub data Above {
+  hops: Int = 0,
+  limit: Int = forever,  // the shortest timeout or deadline
+}
+
+fn Above.under(self, bound: Bound) -> Above { Above { ..self, limit: cut_to(@limit, bound) } }
 
 pub fn play(system: Topology) -> List<Visit> {
   var visits = List<Visit>()
-  _ = visit(system, start_of(system), 0, edit visits)
+  _ = visit(system, start_of(system), 0, Above {}, edit visits)
   visits
 }
 
 pub fn start_of(system: Topology) -> Size { system.find_service("s0") else panic("there's an s0") }
 
 // Returns the time at which the step ends.
-fn visit(system: Topology, at: Size, start: Int, edit visits: List<Visit>) -> Int {
+fn visit(system: Topology, at: Size, start: Int, above: Above, edit visits: List<Visit>) -> Int {
   step = system.steps[at]
+  inside = above.under(step.deadline)
   var now = start
   match step.kind {
     :work(time) => now += cut_to(forever, time)
     :service(_) | :sequence => {
       if step.parts.is_empty() { now += forever }
-      for part in step.parts { now = visit(system, part, now, edit visits) }
+      for part in step.parts { now = visit(system, part, now, inside, edit visits) }
     }
-    :parallel => for part in step.parts { now = max(now, visit(system, part, start, edit visits)) }
+    :parallel => for part in step.parts {
+      now = max(now, visit(system, part, start, inside, edit visits))
+    }
     :call(_, policy) => for attempt in 0..policy.attempts {
       if attempt > 0 {
         now += (policy.pauses.get(attempt - 1) else policy.pauses.last() else 0)
       }
 
-      answered = visit(system, step.parts[0], now, edit visits)
+      called = Above { ..inside.under(policy.timeout), hops: above.hops + 1 }
+      answered = visit(system, step.parts[0], now, called, edit visits)
       now += cut_to(answered - now, policy.timeout)
     }
   }
 
   took = cut_to(now - start, step.deadline)
-  visits.push(Visit { at, took })
+  visits.push(Visit { at, took, above })
   start + took
 }

@@ -1,0 +1,55 @@
+import ./model
+
+const diamond = """
+  service a
+    call b timeout 5s retries 2
+    call db timeout 1s retries 1
+  service b deadline 3s
+    call db retries 3
+    call cache
+  service db
+  service cache
+  service spare
+  """
+
+fn reach_of(text: Str, name: Str) -> Reach? {
+  system = topology.parse(text)
+  from_start(system, system.default_start())[try system.find_service(name)]
+}
+
+test "retries multiply along a path, and paths add up" {
+  ceiling = Limit { setting: :deadline, nanos: 3_000_000_000, line: 4 }
+  expect reach_of(diamond, "db") == Reach { runs: 3 * 4 + 2, hops: 2, ceiling }
+  expect reach_of(diamond, "spare") is none
+}
+
+test "one path with no limit leaves a shared service with no ceiling" {
+  calls = each(" call b timeout 1s\n call b", " call b\n call b timeout 1s")
+  expect reach_of("service a\n{calls}\nservice b", "b") == Reach { runs: 2, hops: 1, ceiling: none }
+}
+
+test "services that are equally deep are all the deepest" {
+  system = topology.parse(diamond)
+  deepest = deepest_services(system, from_start(system, system.default_start()))
+  expect deepest.map(at => copy system.steps[at].service) == ["db", "cache"]
+}
+
+test "a count that overflows names its call" {
+  product = "service a\n call b attempts 4294967296\nservice b\n call c attempts 2147483648"
+  expect reach_of("{product}\nservice c", "c") fails Problem { line: 4, .. }
+  sum = "service a\n call b attempts 9223372036854775807\n call b\nservice b"
+  expect reach_of(sum, "b") fails Problem { line: 2 | 3, .. }
+}
+
+test "counts, depths and ceilings are those that the model's request sees" (seed: u64) {
+  system = model.random_system(seed)
+  visits = model.play(system)
+  for at, found in from_start(system, model.start_of(system)) {
+    seen = visits.filter(visit => visit.at == at)
+    expect (found is none) == seen.is_empty()
+    reach = found else continue
+    expect reach.runs == seen.size
+    expect reach.hops == seen.map(visit => visit.above.hops).max()
+    expect (reach.ceiling?.nanos else model.forever) == seen.map(visit => visit.above.limit).max()
+  }
+}
