@@ -19,9 +19,16 @@ pub fn from_start(system: Topology, start: Size) -> List<Reach?> {
   reaches[start] = Reach { runs: 1, hops: 0, ceiling: none }
   for at, step in reverse system.steps {
     reach = reaches[at] else continue
-    passed = passed_down(step, reach) else fail too_many_requests(step)
+    passed = passed_down(step, reach) else fail Problem {
+      line: step.line,
+      message: "overflow: with the retries above it, this call makes too many requests to count",
+    }
+
     for part in step.parts {
-      reaches[part] = combined(reaches[part], passed) else fail too_many_requests(step)
+      reaches[part] = combined(reaches[part], passed) else fail Problem {
+        line: system.steps[part].line,
+        message: "overflow: this service's callers make too many requests to count",
+      }
     }
   }
 
@@ -53,13 +60,6 @@ fn tighter(outer: Limit?, inner: Limit?) -> Limit? {
 
 fn looser(a: Limit?, b: Limit?) -> Limit? {
   if (try a).nanos >= (try b).nanos { a } else { b }
-}
-
-fn too_many_requests(call: Step) -> Problem {
-  Problem {
-    line: call.line,
-    message: "overflow: with the retries above it, this call makes too many requests to count",
-  }
 }
 
 // The services with the most calls between them and the start, in the file's order.

@@ -34,11 +34,11 @@ test "services that are equally deep are all the deepest" {
   expect deepest.map(at => copy system.steps[at].service) == ["db", "cache"]
 }
 
-test "a count that overflows names its call" {
+test "a count that overflows names the call that multiplies it, or the service where it adds up" {
   product = "service a\n call b attempts 4294967296\nservice b\n call c attempts 2147483648"
   expect reach_of("{product}\nservice c", "c") fails Problem { line: 4, .. }
   sum = "service a\n call b attempts 9223372036854775807\n call b\nservice b"
-  expect reach_of(sum, "b") fails Problem { line: 2 | 3, .. }
+  expect reach_of(sum, "b") fails Problem { line: 4, .. }
 }
 
 test "counts, depths and ceilings are those that the model's request sees" (seed: u64) {

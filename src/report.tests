@@ -1,0 +1,60 @@
+import ./model
+import ./topology
+
+// The report's lines, without the padding between columns.
+fn lines_for(text: Str) -> List<Text> {
+  system = topology.parse(text)
+  start = system.default_start()
+  render(analysis.of(system, start)).lines().map(line => line.words().list().join(" "))
+}
+
+test "a wait with no limit above or below it is unbounded" {
+  lines = lines_for("service a\n call b retries 1\nservice b")
+  expect lines[0] == "The wait for a request to a is unbounded."
+  expect lines.has("2 call b unbounded 2 no timeout, and b may hang")
+  expect lines.has("3 service b unbounded 2 no steps given, so it may hang")
+}
+
+test "a wait with a limit only above it is capped, and not unbounded" {
+  lines = lines_for("service a deadline 5s\n call b\nservice b")
+  expect lines[0] == "A request to a can wait up to 5s."
+  expect lines.has("1 service a 5s 1 a step in it may hang; cut short by its deadline")
+  expect lines.has(
+    "2 call b 5s cap 1 no timeout, and b may hang; capped by the 5s deadline on line 1"
+  )
+
+  expect not lines.any(line => line.contains("unbounded"))
+}
+
+test "a step is unbounded just when the model could wait for it forever" (seed: u64) {
+  system = model.random_system(seed)
+  visits = model.play(system)
+  found = analysis.of(system, model.start_of(system))
+  for at in found.reached_steps() {
+    expect (wait_at(found, at) == "unbounded")
+      == visits.any(visit => visit.at == at and min(visit.took, visit.above.limit) >= model.forever)
+  }
+
+  expect render(found).contains("EVERY LEVEL")
+}
+
+test "each of the deepest services has a headline" {
+  lines = lines_for("service a\n call b retries 1\n call c\nservice b\nservice c")
+  expect lines[1..3] == [
+    "Up to 2 requests could land on b, one of the deepest services.",
+    "Up to 1 request could land on c, one of the deepest services.",
+  ]
+}
+
+test "a zero timeout and a service that's left out are pointed out" {
+  lines = lines_for("service a\n call b timeout 0s\nservice b\nservice c\n work 1s deadline 0")
+  expect lines.last_items(3) == [
+    "GOOD TO KNOW",
+    "line 2: a timeout or deadline of 0 is read as no limit.",
+    "line 4: this request never gets to c. To start there, use --from.",
+  ]
+}
+
+test "a name can't send an escape to the terminal" {
+  expect not lines_for("service a\x1b[2J").any(line => line.contains("\x1b"))
+}

@@ -1,0 +1,81 @@
+// The words for a step's name, its wait, and the sum behind that wait.
+import ./analysis { Analysis }
+import ./durations { Bound, Nanos, show }
+import ./limit { Limit }
+import ./policy { Policy }
+import ./topology { Step }
+
+pub fn step_name(step: Step) -> Text {
+  match step.kind {
+    :service(name) => "service {name}"
+    :call(name, _) => "call {name}"
+    :work(_) => "work"
+    :sequence => "sequence"
+    :parallel => "parallel"
+  }
+}
+
+pub fn limit_name(limit: Limit) -> Text {
+  "the {show(limit.nanos)} {limit.setting.name} on line {limit.line}"
+}
+
+// A wait is only unbounded if there's no limit above it either.
+pub fn wait_at(found: Analysis, at: Size) -> Text {
+  if found.timings[at].wait is :at_most(nanos) { return show(nanos) }
+  if found.reach_of(at).ceiling is some(limit) { "{show(limit.nanos)} cap" } else { "unbounded" }
+}
+
+pub fn reason_at(found: Analysis, at: Size) -> Text {
+  step = found.system.steps[at]
+  timing = found.timings[at]
+  reason = arithmetic(step, step.parts.map(part => found.timings[part].wait))
+  match (timing.needed, timing.wait) {
+    (_, :unlimited) => if found.reach_of(at).ceiling is some(limit) {
+      "{reason}; capped by {limit_name(limit)}"
+    } else {
+      reason
+    }
+    (:unlimited, _) => "{reason}; cut short by its deadline"
+    (:at_most(needed), :at_most(wait)) => if needed > wait {
+      "{reason} = {show(needed)}, cut short by its deadline"
+    } else {
+      reason
+    }
+  }
+}
+
+// `waits` has the wait for each of the step's parts.
+fn arithmetic(step: Step, waits: [Bound]) -> Text {
+  match step.kind {
+    :work(:at_most(_)) => "as given"
+    :work(:unlimited) => "may hang"
+    :call(name, policy) => attempts(name, policy, waits[0])
+    :service(_) if waits.is_empty() => "no steps given, so it may hang"
+    :service(_) | :sequence | :parallel if waits.has(:unlimited) => "a step in it may hang"
+    :service(_) | :sequence | :parallel if waits.size == 1 => "its one step"
+    :service(_) | :sequence if waits.size <= longest_listed_sum => times_in(waits).join(" + ")
+    :service(_) | :sequence => "the sum of its {waits.size.with_commas()} steps"
+    :parallel => "the slowest of its {waits.size.with_commas()} steps"
+  }
+}
+
+// A longer sum is easier to read from the rows below it.
+const longest_listed_sum = 5
+
+fn times_in(waits: [Bound]) -> List<Text> {
+  waits.filter_map(wait => if wait is :at_most(nanos) { show(nanos) } else { none })
+}
+
+fn attempts(service: Str, policy: Policy, service_wait: Bound) -> Text {
+  each = match (service_wait, policy.timeout) {
+    (:unlimited, :unlimited) => return "no timeout, and {service} may hang"
+    (:at_most(wait), :unlimited) => "{show(wait)} for {service}"
+    (:at_most(wait), :at_most(timeout)) if wait <= timeout => "{show(wait)} for {service}"
+    (_, :at_most(timeout)) => "{show(timeout)} timeout"
+  }
+
+  if policy.attempts == 1 { return each }
+  pauses = Nanos.of(policy.time_paused(policy.attempts)) else panic("the call's total fits")
+  product = "{policy.attempts.with_commas()} attempts x {each}"
+  if pauses == 0 { product } else { "{product} + {show(pauses)} paused" }
+}

@@ -1,0 +1,18 @@
+A request to gateway can wait up to 10s.
+Up to 12 requests could land on postgres, the deepest service.
+
+EVERY LEVEL
+  line  step                wait  requests  why
+     4  service gateway      10s         1  50ms + 12.7s = 12.75s, cut short by its deadline
+     5    call auth         50ms         1  50ms for auth
+     6    parallel         12.7s            the slowest of its 2 steps
+     7      call orders    12.7s         4  4 attempts x 3s timeout + 700ms paused
+     8      call ads       800ms         1  800ms for ads
+    10  service auth        50ms         1  its one step
+    11    work              50ms            as given
+    13  service ads        800ms         1  its one step
+    14    work             800ms            as given
+    16  service orders     6.22s         4  20ms + 6.2s
+    17    work              20ms            as given
+    18    call postgres     6.2s        12  3 attempts x 2s timeout + 200ms paused
+    20  service postgres  2s cap        12  no steps given, so it may hang; capped by the 2s timeout on line 18
