@@ -2,6 +2,7 @@
 import printf
 import unicode
 import ./analysis { Analysis }
+import ./blame { GiveUp }
 import ./durations { show }
 import ./reach
 import ./wording { reason_at, step_name, wait_at }
@@ -9,6 +10,11 @@ import ./wording { reason_at, step_name, wait_at }
 pub fn render(found: Analysis) -> Text {
   lines = [wait_headline(found)]
     + request_headlines(found)
+    + section("The chain responsible", chain_table(found))
+    + section(
+      "Where a caller gives up first",
+      blame.give_ups(found).map(each => give_up_line(found, each)),
+    )
     + section("Every level", level_table(found))
     + section("Good to know", notes(found))
 
@@ -43,6 +49,32 @@ fn request_headlines(found: Analysis) -> List<Text> {
     requests = found.reach_of(at).runs.with_noun("request")
     "Up to {requests} could land on {found.system.steps[at].service}, {rank}."
   })
+}
+
+fn chain_table(found: Analysis) -> List<Text> {
+  var rows: List<List<Text>> = [["line", "step", "wait", "why"]]
+  for at in blame.slowest_chain(found) {
+    step = found.system.steps[at]
+    name = if step.kind is :service(_) { step_name(step) } else { "  {step_name(step)}" }
+    rows.push(["{step.line}", name, wait_at(found, at), reason_at(found, at)])
+  }
+
+  table_lines(rows, [:right, :left, :right])
+}
+
+fn give_up_line(found: Analysis, give_up: GiveUp) -> Text {
+  step = found.system.steps[give_up.at]
+  (target, subject): (Text, Text) = match step.kind {
+    :call(name, _) if give_up.limit.setting is :timeout => (" on {name}", name)
+    :call(name, _) => (" on {name}", "the whole call")
+    :service(_) => ("", "its work")
+    :work(_) => (" on this work", "it")
+    :sequence | :parallel => (" on these steps", "they")
+  }
+
+  outcome = if give_up.needed is :at_most(nanos) { "could take {show(nanos)}" } else { "may hang" }
+  "line {step.line}: {step.service} gives up{target} after {show(give_up.limit.nanos)}, "
+    + "but {subject} {outcome}."
 }
 
 fn level_table(found: Analysis) -> List<Text> {

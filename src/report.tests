@@ -58,3 +58,20 @@ test "a zero timeout and a service that's left out are pointed out" {
 test "a name can't send an escape to the terminal" {
   expect not lines_for("service a\x1b[2J").any(line => line.contains("\x1b"))
 }
+
+test "each kind of limit says who gives up on what" {
+  lines = lines_for("""
+    service a
+      call b timeout 2s retries 1 deadline 3s
+      parallel deadline 1s
+        work 5s deadline 4s
+    service b
+    """)
+
+  expect lines.filter(line => line.contains("gives up")) == [
+    "line 2: a gives up on b after 2s, but b may hang.",
+    "line 2: a gives up on b after 3s, but the whole call could take 4s.",
+    "line 3: a gives up on these steps after 1s, but they could take 4s.",
+    "line 4: a gives up on this work after 4s, but it could take 5s.",
+  ]
+}

@@ -1,6 +1,20 @@
 A request to gateway can wait up to 10s.
 Up to 12 requests could land on postgres, the deepest service.
 
+THE CHAIN RESPONSIBLE
+  line  step                wait  why
+     4  service gateway      10s  50ms + 12.7s = 12.75s, cut short by its deadline
+     6    parallel         12.7s  the slowest of its 2 steps
+     7    call orders      12.7s  4 attempts x 3s timeout + 700ms paused
+    16  service orders     6.22s  20ms + 6.2s
+    18    call postgres     6.2s  3 attempts x 2s timeout + 200ms paused
+    20  service postgres  2s cap  no steps given, so it may hang; capped by the 2s timeout on line 18
+
+WHERE A CALLER GIVES UP FIRST
+  line 4: gateway gives up after 10s, but its work could take 12.75s.
+  line 7: gateway gives up on orders after 3s, but orders could take 6.22s.
+  line 18: orders gives up on postgres after 2s, but postgres may hang.
+
 EVERY LEVEL
   line  step                wait  requests  why
      4  service gateway      10s         1  50ms + 12.7s = 12.75s, cut short by its deadline
