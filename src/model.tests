@@ -56,15 +56,25 @@ fn cut_to(time: Int, limit: Bound) -> Int {
 }
 
 // One time that a step ran.
-pub data Visit { at: Size, took: Int, above: Above }
+pub data Visit {
+  at: Size,
+  took: Int,
+  above: Above,
+  cut_off: List<Int>,  // the attempts, counted from 1, that ended after a limit above them had
+}
 
 // What lies between the start of the request and a visit.
 pub data Above {
   hops: Int = 0,
-  limit: Int = forever,  // the shortest timeout or deadline
+  limit: Int = forever,      // the shortest timeout or deadline
+  expiries: List<Int> = [],  // when each of them runs out
+  is_retrying: Bool = false,
 }
 
-fn Above.under(self, bound: Bound) -> Above { Above { ..self, limit: cut_to(@limit, bound) } }
+fn Above.under(self, bound: Bound, now: Int) -> Above {
+  :at_most(nanos) = bound else return self
+  Above { ..self, limit: min(@limit, nanos), expiries: @expiries + [now + nanos] }
+}
 
 pub fn play(system: Topology) -> List<Visit> {
   var visits = List<Visit>()
@@ -77,8 +87,8 @@ pub fn start_of(system: Topology) -> Size { system.find_service("s0") else panic
 // Returns the time at which the step ends.
 fn visit(system: Topology, at: Size, start: Int, above: Above, edit visits: List<Visit>) -> Int {
   step = system.steps[at]
-  inside = above.under(step.deadline)
-  var now = start
+  inside = above.under(step.deadline, start)
+  var now = start, cut_off = List<Int>()
   match step.kind {
     :work(time) => now += cut_to(forever, time)
     :service(_) | :sequence => {
@@ -93,13 +103,19 @@ fn visit(system: Topology, at: Size, start: Int, above: Above, edit visits: List
         now += (policy.pauses.get(attempt - 1) else policy.pauses.last() else 0)
       }
 
-      called = Above { ..inside.under(policy.timeout), hops: above.hops + 1 }
+      called = Above {
+        ..inside.under(policy.timeout, now),
+        hops: above.hops + 1,
+        is_retrying: above.is_retrying or attempt > 0,
+      }
+
       answered = visit(system, step.parts[0], now, called, edit visits)
       now += cut_to(answered - now, policy.timeout)
+      if inside.expiries.any(expiry => expiry < now) { cut_off.push(attempt + 1) }
     }
   }
 
   took = cut_to(now - start, step.deadline)
-  visits.push(Visit { at, took, above })
+  visits.push(Visit { at, took, above, cut_off })
   start + took
 }

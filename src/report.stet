@@ -3,9 +3,10 @@ import printf
 import unicode
 import ./analysis { Analysis }
 import ./blame { GiveUp }
+import ./cutoffs { Cutoff }
 import ./durations { show }
 import ./reach
-import ./wording { reason_at, step_name, wait_at }
+import ./wording { duration_phrase, limit_name, reason_at, step_name, wait_at }
 
 pub fn render(found: Analysis) -> Text {
   lines = [wait_headline(found)]
@@ -15,6 +16,7 @@ pub fn render(found: Analysis) -> Text {
       "Where a caller gives up first",
       blame.give_ups(found).map(each => give_up_line(found, each)),
     )
+    + section("Retries that could be cut off", cutoff_lines(found))
     + section("Every level", level_table(found))
     + section("Good to know", notes(found))
 
@@ -72,9 +74,40 @@ fn give_up_line(found: Analysis, give_up: GiveUp) -> Text {
     :sequence | :parallel => (" on these steps", "they")
   }
 
-  outcome = if give_up.needed is :at_most(nanos) { "could take {show(nanos)}" } else { "may hang" }
   "line {step.line}: {step.service} gives up{target} after {show(give_up.limit.nanos)}, "
-    + "but {subject} {outcome}."
+    + "but {subject} {duration_phrase(give_up.needed)}."
+}
+
+// Says so if there are none, since that answers the reader's question too.
+fn cutoff_lines(found: Analysis) -> List<Text> {
+  lines = cutoffs.find(found).flat_map(cutoff => describe_cutoff(found, cutoff))
+  if lines.is_empty() { ["None."] } else { lines }
+}
+
+fn describe_cutoff(found: Analysis, cutoff: Cutoff) -> List<Text> {
+  step = found.system.steps[cutoff.at]
+  :call(name, policy) = step.kind else panic("only a call is retried")
+  first = cutoff.first.with_commas()
+  last = policy.attempts.with_commas()
+  lost: Text = if cutoff.first == 1 {
+    "all {last} attempts"
+  } else if cutoff.first == policy.attempts {
+    "attempt {last} of {last}"
+  } else {
+    "attempts {first}-{last}"
+  }
+
+  when = if cutoff.needs_late_start { " if a caller above retries" } else { "" }
+  effect: Text = match cutoff.budget.left {
+    some(left) =>
+      "can leave {show(left)} for a call that {duration_phrase(found.timings[cutoff.at].needed)}"
+    none => "can run out before this call starts"
+  }
+
+  [
+    "line {step.line}: {lost} from {step.service} to {name} could be cut off{when},",
+    "  since {limit_name(cutoff.budget.limit)} {effect}.",
+  ]
 }
 
 fn level_table(found: Analysis) -> List<Text> {

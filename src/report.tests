@@ -75,3 +75,23 @@ test "each kind of limit says who gives up on what" {
     "line 4: a gives up on this work after 4s, but it could take 5s.",
   ]
 }
+
+test "a cutoff names its attempts, its limit and the time that's left" {
+  lines = lines_for("""
+    service a deadline 7s
+      call b retries 2
+    service b
+      call c timeout 2s retries 1
+    service c
+    """)
+
+  at = lines.find("RETRIES THAT COULD BE CUT OFF") else panic("the section is always there")
+  expect lines[at + 1..at + 5] == [
+    "line 2: attempts 2-3 from a to b could be cut off,",
+    "since the 7s deadline on line 1 can leave 7s for a call that could take 12s.",
+    "line 4: all 2 attempts from b to c could be cut off if a caller above retries,",
+    "since the 7s deadline on line 1 can run out before this call starts.",
+  ]
+
+  expect lines_for("service a\n call b timeout 1s retries 2\nservice b").has("None.")
+}

@@ -19,6 +19,10 @@ pub fn limit_name(limit: Limit) -> Text {
   "the {show(limit.nanos)} {limit.setting.name} on line {limit.line}"
 }
 
+pub fn duration_phrase(time: Bound) -> Text {
+  if time is :at_most(nanos) { "could take {show(nanos)}" } else { "may hang" }
+}
+
 // A wait is only unbounded if there's no limit above it either.
 pub fn wait_at(found: Analysis, at: Size) -> Text {
   if found.timings[at].wait is :at_most(nanos) { return show(nanos) }

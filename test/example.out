@@ -15,6 +15,12 @@ WHERE A CALLER GIVES UP FIRST
   line 7: gateway gives up on orders after 3s, but orders could take 6.22s.
   line 18: orders gives up on postgres after 2s, but postgres may hang.
 
+RETRIES THAT COULD BE CUT OFF
+  line 7: attempt 4 of 4 from gateway to orders could be cut off,
+    since the 10s deadline on line 4 can leave 9.95s for a call that could take 12.7s.
+  line 18: attempts 2-3 from orders to postgres could be cut off,
+    since the 3s timeout on line 7 can leave 2.98s for a call that could take 6.2s.
+
 EVERY LEVEL
   line  step                wait  requests  why
      4  service gateway      10s         1  50ms + 12.7s = 12.75s, cut short by its deadline

@@ -1,0 +1,134 @@
+// Finds the retries that a timeout or a deadline above them could cut off.
+import ./analysis { Analysis }
+import ./durations { Bound, Nanos, shorter }
+import ./limit { Limit, deadline_of, timeout_of }
+import ./policy { Attempts, Policy, more_attempts_take_longer, paused }
+import ./topology { Step }
+
+// The least that can be left of a limit when a step starts. It's none if it can have run out.
+pub data Budget { limit: Limit, left: Nanos? }
+
+// The call at `at` could lose attempt number `first`, and all that follow it.
+pub data Cutoff {
+  at: Size,
+  first: Attempts,
+  budget: Budget,
+  needs_late_start: Bool,  // It only happens while one of the callers above is retrying.
+}
+
+// The first kind of finding points to the limit that's too short for a call. The second would
+// bury it, since a deadline that ends during a caller's retry cuts off everything below. So that's
+// only added where it loses more retries.
+pub fn find(found: Analysis) -> List<Cutoff> {
+  early = budgets(found, is_late: false)
+  late = budgets(found, is_late: true)
+  var cutoffs = List<Cutoff>()
+  for at in found.reached_steps() {
+    :call(_, policy) = found.system.steps[at].kind else continue
+    var last_safe = policy.attempts
+    for (start, needs_late_start) in [(early[at], false), (late[at], true)] {
+      budget = start else continue
+      first = first_cut_off(policy, attempt_time(found, at, policy), budget.left) else continue
+      first_retry = max(first, 2)
+      if first_retry <= last_safe {
+        cutoffs.push(Cutoff { at, first, budget, needs_late_start })
+        last_safe = first_retry - 1
+      }
+    }
+  }
+
+  cutoffs
+}
+
+fn attempt_time(found: Analysis, call: Size, policy: Policy) -> Bound {
+  shorter(found.timings[found.system.steps[call].parts[0]].wait, policy.timeout)
+}
+
+// The tightest budget that each step can start with, counting its own deadline, or none if there's
+// no limit. Every call above it is on its last attempt if `is_late`, and otherwise on its first.
+fn budgets(found: Analysis, is_late: Bool) -> List<Budget?> {
+  var all = found.system.steps.map(step => fresh(deadline_of(step)))
+  for at, step in reverse found.system.steps {
+    if found.reaches[at] is none { continue }
+    var budget = all[at]
+    if step.kind is :call(_, policy) {
+      if is_late {
+        budget = spend(budget, last_start(policy, attempt_time(found, at, policy)))
+      }
+
+      budget = tighter(budget, fresh(timeout_of(step)))
+    }
+
+    for part in step.parts {
+      all[part] = tighter(all[part], budget)
+      if step.kind is not :parallel { budget = spend(budget, found.timings[part].wait) }
+    }
+  }
+
+  all
+}
+
+fn fresh(limit: Limit?) -> Budget? {
+  limit.map(known => Budget { limit: known, left: known.nanos })
+}
+
+fn spend(budget: Budget?, time: Bound) -> Budget? {
+  before = try budget
+  left = match (before.left, time) {
+    (some(nanos), :at_most(spent)) => Nanos.of(nanos - spent)
+    (none, _) | (_, :unlimited) => none
+  }
+
+  Budget { limit: before.limit, left }
+}
+
+fn tighter(a: Budget?, b: Budget?) -> Budget? {
+  first = a else return b
+  second = b else return a
+  first_left = first.left else return a
+  second_left = second.left else return b
+  if first_left <= second_left { a } else { b }
+}
+
+// How long after the start of a call its last attempt can begin.
+fn last_start(policy: Policy, each: Bound) -> Bound {
+  if policy.attempts == 1 { return :at_most(0) }
+  :at_most(nanos) = each else return :unlimited
+  start = policy.time_through(policy.attempts, nanos) - i128(nanos)
+  :at_most(Nanos.of(start) else panic("the call's total fits"))
+}
+
+fn first_cut_off(policy: Policy, each: Bound, left: Nanos?) -> Attempts? {
+  (:at_most(nanos), some(time)) = (each, left) else return 1
+  first_to_overrun(policy, nanos, time)
+}
+
+// A binary search, since there may be billions of attempts.
+fn first_to_overrun(policy: Policy, each: Nanos, left: Nanos) -> Attempts? {
+  // The attempts that can end too late are exactly those from the result on.
+  claim every attempt in 1..=policy.attempts {
+    (attempt * each + paused(policy.pauses, attempt) > left)
+      == (result is some(first) and first <= attempt)
+  }
+
+  prove every a in 1..=policy.attempts {
+    every b in a..=policy.attempts {
+      a * each + paused(policy.pauses, a) <= b * each + paused(policy.pauses, b)
+    }
+  } by {
+    more_attempts_take_longer(policy.pauses, each, a, b)
+  }
+
+  if policy.time_through(policy.attempts, each) <= i128(left) { return none }
+  var low: Attempts = 1, high = policy.attempts
+  while low < high {
+    invariant low <= high <= policy.attempts
+    invariant high * each + paused(policy.pauses, high) > left
+    invariant every done in 1..low { done * each + paused(policy.pauses, done) <= left }
+
+    middle = low + (high - low) / 2
+    if policy.time_through(middle, each) > i128(left) { high = middle } else { low = middle + 1 }
+  }
+
+  low
+}
