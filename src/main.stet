@@ -1,4 +1,5 @@
 // timeout-budget FILE [--from SERVICE]
+// timeout-budget --example
 //
 // Reads a description of which services call which, and prints how long a request can wait.
 import cli
@@ -11,11 +12,14 @@ import ./topology
 
 // Works out the longest that a request can wait through nested retries and timeouts.
 data Options {
-  file: cli.FileOrDash,  // which services call which, or - for standard input
-  start: Text?,          // where the request starts, if not at the service that nobody calls
-}
+  file: cli.FileOrDash?,  // which services call which, or - for standard input
+  start: Text?,           // where the request starts, if not at the service that nobody calls
+  example: Bool,          // print a file to start from
+} where example == (file is none), "give either a FILE, or --example for one to start from"
 
 Options is cli.Cli { file as "FILE", start as "--from SERVICE" }
+
+const example_file: [u8] = embed "example.txt"
 
 data UnknownStart { name: Text }
 
@@ -49,7 +53,7 @@ fn report_problem(file: cli.FileOrDash, input: [u8], problem: Problem) -> u8 {
   1
 }
 
-fn print(text: Str) -> u8 {
+fn print(text: [u8]) -> u8 {
   io.with_stdout(add => add(text)) catch e {
     return io.report(3, "timeout-budget: the output is incomplete: {e}")
   }
@@ -59,13 +63,14 @@ fn print(text: Str) -> u8 {
 
 fn main() -> u8 {
   options = cli.read<Options>("timeout-budget") catch e { return cli.report(e) }
-  input = io.reader_or_stdin(options.file.path()).read_all() catch e {
+  file = options.file else return print(example_file)
+  input = io.reader_or_stdin(file.path()).read_all() catch e {
     return io.report(2, "timeout-budget: {e}")
   }
 
   text = calculate(input, options.start) catch e {
     return match e {
-      Problem(problem) => report_problem(options.file, input, problem)
+      Problem(problem) => report_problem(file, input, problem)
       UnknownStart(start) => io.report(2, "timeout-budget: there's no service named {start.name}")
     }
   }

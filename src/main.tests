@@ -1,7 +1,6 @@
 // These tests run the real main, with the real Go code, on a simulated machine.
 import server/scenarios { CommandResult, run_command }
 
-const example_file: [u8] = embed "example.txt"
 const example_report: [u8] = embed "../test/example.out"
 
 fn with_tool(scene: fn()) {
@@ -9,9 +8,16 @@ fn with_tool(scene: fn()) {
   scenarios.run(main, autostart: false, files: [("bad", bad)], scene)
 }
 
-test "the example's report" with scenarios {
+test "with no file, the user is pointed to the example" with scenarios {
   with_tool(() => {
-    expect run_command("-", input: example_file)
+    result = run_command("")
+    expect result.exit_code == 2 and result.stderr.contains("--example for one to start from")
+  })
+}
+
+test "the example that's printed gives its report" with scenarios {
+  with_tool(() => {
+    expect run_command("-", input: run_command("--example").stdout)
       == CommandResult { stdout: example_report.utf8_lossy() }
   })
 }

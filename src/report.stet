@@ -138,7 +138,11 @@ fn requests_at(found: Analysis, at: Size) -> Text {
 }
 
 fn notes(found: Analysis) -> List<Text> {
-  var lines = List<Text>()
+  var lines: List<Text> = [
+    "Only the steps in the file take time. If a service can hang by itself, add \"work unknown\".",
+    "Requests are counted as if every retry is sent, even after a caller has given up.",
+  ]
+
   for at in found.system.in_file_order() {
     step = found.system.steps[at]
     if found.reaches[at] is not none and step.has_zero_limit {

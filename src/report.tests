@@ -48,8 +48,10 @@ test "each of the deepest services has a headline" {
 
 test "a zero timeout and a service that's left out are pointed out" {
   lines = lines_for("service a\n call b timeout 0s\nservice b\nservice c\n work 1s deadline 0")
-  expect lines.last_items(3) == [
+  expect lines.last_items(5) == [
     "GOOD TO KNOW",
+    "Only the steps in the file take time. If a service can hang by itself, add \"work unknown\".",
+    "Requests are counted as if every retry is sent, even after a caller has given up.",
     "line 2: a timeout or deadline of 0 is read as no limit.",
     "line 4: this request never gets to c. To start there, use --from.",
   ]

@@ -36,3 +36,7 @@ EVERY LEVEL
     17    work              20ms            as given
     18    call postgres     6.2s        12  3 attempts x 2s timeout + 200ms paused
     20  service postgres  2s cap        12  no steps given, so it may hang; capped by the 2s timeout on line 18
+
+GOOD TO KNOW
+  Only the steps in the file take time. If a service can hang by itself, add "work unknown".
+  Requests are counted as if every retry is sent, even after a caller has given up.
