@@ -1,0 +1,43 @@
+#!/bin/sh
+# Runs $PROGRAM on systems that are far deeper, wider and more tangled than anyone would write.
+set -eu
+
+expect_line() {
+  grep -qxF -- "$1" out || { echo "expected '$1', but got: $(head -n 3 out)"; exit 1; }
+}
+
+# A chain of 100,000 services mustn't run out of stack.
+awk 'BEGIN {
+  for (i = 0; i < 100000; i++) printf "service s%d\n  work 1ms\n  call s%d timeout 1h\n", i, i + 1
+  print "service s100000\n  work 1s"
+}' > chain
+"$PROGRAM" chain > out
+expect_line 'A request to s0 can wait up to 1m41s.'
+
+# Nor must the same chain when it's closed into a circle.
+echo '  call s0' >> chain
+code=0
+"$PROGRAM" chain > out 2> err || code=$?
+test "$code" = 1
+test ! -s out
+grep -q 'circular call' err
+
+# One service makes 100,000 calls, whose retries mostly miss its deadline.
+awk 'BEGIN {
+  print "service api deadline 1m"
+  for (i = 0; i < 100000; i++) print "  call db timeout 1s retries 2 pause 5ms, 10ms"
+  print "service db"
+}' > wide
+"$PROGRAM" wide > out
+expect_line 'Up to 300,000 requests could land on db, the deepest service.'
+
+# There are 2^62 paths here, so they can't be followed one at a time.
+awk 'BEGIN {
+  for (i = 0; i < 62; i++) {
+    printf "service s%d\n  parallel\n    call s%d\n    call s%d\n", i, i + 1, i + 1
+  }
+  print "service s62\n  work 1s"
+}' > tangled
+"$PROGRAM" tangled > out
+expect_line 'A request to s0 can wait up to 1s.'
+expect_line 'Up to 4,611,686,018,427,387,904 requests could land on s62, the deepest service.'
