@@ -14,3 +14,14 @@ SPEC.md leaves these open. Each is decided for now in the way that's given.
 4. A bad duration, a circular call or an overflowing total gives me a line to look at, and no numbers.
 5. No more requests can land on a service than I'm told.
 6. I'm told of every retry that a deadline could cut off.
+
+## Other rules that a user would notice
+- A step that ends exactly at a limit fits within it.
+- The chain follows the slowest step at each level, and the first of equals. It goes on below a timeout, to show what uses that timeout up.
+- The deepest service is the one with the most calls on a path to it. If several tie, each is reported.
+- A retry that's only cut off while a caller above is retrying is marked as such.
+- The whole file has to be free of mistakes, circular calls and overflowing waits, even in services that the request never gets to.
+- A wait overflows above Go's largest duration, about 292 years, even if a deadline would cut it short. A request count overflows above 2^63 - 1.
+- Any duration with a minus sign is refused, even `-0`.
+- A `pause` with no `retries` or `attempts` is refused. Listed pauses that no retry uses are ignored.
+- There's no way to write "retry forever". A large number under a `deadline` gives the right wait, but every one of those retries counts as a request.
