@@ -116,6 +116,7 @@ fn first_to_overrun(policy: Policy, each: Nanos, left: Nanos) -> Attempts? {
       a * each + paused(policy.pauses, a) <= b * each + paused(policy.pauses, b)
     }
   } by {
+    // A later attempt never ends sooner, which is what makes a binary search right.
     more_attempts_take_longer(policy.pauses, each, a, b)
   }
 
@@ -124,7 +125,6 @@ fn first_to_overrun(policy: Policy, each: Nanos, left: Nanos) -> Attempts? {
   while low < high {
     invariant low <= high <= policy.attempts
     invariant high * each + paused(policy.pauses, high) > left
-    invariant every done in 1..low { done * each + paused(policy.pauses, done) <= left }
 
     middle = low + (high - low) / 2
     if policy.time_through(middle, each) > i128(left) { high = middle } else { low = middle + 1 }

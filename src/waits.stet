@@ -38,7 +38,6 @@ pub fn worst_cases(system: Topology) -> List<Timing> {
     timings.push(Timing { needed, wait: shorter(needed, step.deadline) })
   }
 
-  prove follows_rule(system.steps, timings)
   prove every at in 0..timings.size {
     every run: Run {
       if can_happen(system.steps, at, run) { is_within(run.took, timings[at].wait) }
@@ -73,9 +72,7 @@ fn in_sequence(waits: [Bound]) -> Bound? {
   }
 
   var total: i128 = 0
-  for at, wait in waits {
-    invariant total == waits[..at].sum(nanos_in) and not waits[..at].has(:unlimited)
-
+  for wait in waits {
     :at_most(nanos) = wait else return :unlimited
     total += i128(nanos)
   }

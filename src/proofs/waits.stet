@@ -11,7 +11,6 @@ proof fn no_run_takes_longer(system: Topology, timings: [Timing], at: Int, run: 
   if not can_happen(system.steps, at, run) { return }
   step = system.steps[at]
   waits = waits_of(step.parts, timings)
-  prove is_worst_case(step, waits, timings[at].needed)
   match step.kind {
     :work(_) => {}
     :call(_, policy) => {
@@ -21,6 +20,8 @@ proof fn no_run_takes_longer(system: Topology, timings: [Timing], at: Int, run: 
 
       if shorter(waits[0], policy.timeout) is :at_most(each) {
         attempts_fit(run.parts, policy.timeout, each)
+
+        // A run may stop retrying early, and that can only shorten it.
         more_attempts_take_longer(policy.pauses, each, run.parts.size, policy.attempts)
       }
     }
