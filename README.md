@@ -90,8 +90,6 @@ Proved, for the steps as they were read from the file:
 - **Each wait is exact:** the sum of a sequence, the slowest of parallel steps, or a call's attempts and pauses, cut to any deadline. No total of waits wraps or is clamped.
 - Given the time that's left for a call and how long an attempt takes, the attempts that can overrun it are found exactly.
 
-Also proved: a duration with a minus sign is refused, and a limit of zero is never kept as zero.
-
 Only tested, against a model that plays out random systems attempt by attempt: the request counts, caps and the word "unbounded", and the time that's left for each call.
 
-Only tested, by examples: Go's parser and the code that calls it, reading the file, finding circular calls, the line that an error names, the chain, who gives up first, and the wording and printing of the report. A script runs the built program on 100,000 services.
+Only tested, by examples: Go's parser and the code that calls it, reading the file and refusing its negative values, finding circular calls, the line that an error names, the chain, who gives up first, and the wording and printing of the report. A script runs the built program on 100,000 services.

@@ -65,6 +65,12 @@ pub fn Bound.allows(self, nanos: Int) -> Bool {
 }
 
 pub fn Bound.exceeds(self, other: Bound) -> Bool {
+  claim result == match (self, other) {
+    (:at_most(x), :at_most(y)) => x > y
+    (:unlimited, :at_most(_)) => true
+    (_, :unlimited) => false
+  }
+
   match self {
     :at_most(nanos) => not other.allows(nanos)
     :unlimited => other is :at_most(_)
