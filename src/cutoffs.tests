@@ -43,6 +43,11 @@ test "billions of retries are searched at once" {
 }
 
 test "the retries that are named are those that the model sees cut off" (seed: u64) {
+  // Few systems have a limit that ends during a caller's last attempt, so this tries many.
+  for offset in 0..20 { compare_with_model(seed +% u64(offset)) }
+}
+
+fn compare_with_model(seed: u64) {
   system = model.random_system(seed)
   visits = model.play(system)
   cutoffs = find(analysis.of(system, model.start_of(system)))

@@ -41,7 +41,11 @@ fn random_steps(edit rng: random.Rng, depth: Int, first: Int, count: Int) -> Tex
 }
 
 fn maybe_limit(edit rng: random.Rng, keyword: Str, one_in: Int) -> Text {
-  if rng.below(one_in) == 0 { " {keyword} {rng.below(30)}ns" } else { "" }
+  if rng.below(one_in) > 0 { return "" }
+
+  // Some limits are long enough to last into a caller's retries.
+  range = if rng.below(2) == 0 { 30 } else { 120 }
+  " {keyword} {rng.below(range)}ns"
 }
 
 // How long a hang lasts in the model. It's far longer than anything else in a random system.
