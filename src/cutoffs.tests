@@ -1,4 +1,5 @@
 import ./model
+import ./plans
 
 // Each cutoff as its call's line, its first attempt, its limit's line and the time that's left.
 fn cutoffs_in(text: Str) -> List<Text> {
@@ -48,14 +49,14 @@ test "the retries that are named are those that the model sees cut off" (seed: u
 }
 
 fn compare_with_model(seed: u64) {
-  system = model.random_system(seed)
-  visits = model.play(system)
-  cutoffs = find(analysis.of(system, model.start_of(system)))
-  for at, step in system.steps {
-    :call(_, policy) = step.kind else continue
-    seen = visits.filter(visit => visit.at == at)
-    named = cutoffs.filter(cutoff => cutoff.at == at)
-    for retry in 2..=policy.attempts {
+  plan = plans.random_plan(seed)
+  found = model.analyze(plan)
+  visits = model.play(plan)
+  cutoffs = find(found)
+  for line, step in plan.steps {
+    seen = visits.filter(visit => visit.line == line)
+    named = cutoffs.filter(cutoff => found.system.steps[cutoff.at].line == line)
+    for retry in 2..=step.attempts {
       expect named.any(cutoff => cutoff.first <= retry)
         == seen.any(visit => visit.cut_off.has(retry))
       expect named.any(cutoff => cutoff.first <= retry and not cutoff.needs_late_start)

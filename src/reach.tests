@@ -1,4 +1,5 @@
 import ./model
+import ./plans
 
 const diamond = """
   service a
@@ -42,14 +43,15 @@ test "a count that overflows names the call that multiplies it, or the service w
 }
 
 test "counts, depths and ceilings are those that the model's request sees" (seed: u64) {
-  system = model.random_system(seed)
-  visits = model.play(system)
-  for at, found in from_start(system, model.start_of(system)) {
-    seen = visits.filter(visit => visit.at == at)
-    expect (found is none) == seen.is_empty()
-    reach = found else continue
+  plan = plans.random_plan(seed)
+  found = model.analyze(plan)
+  visits = model.play(plan)
+  for at, step in found.system.steps {
+    seen = visits.filter(visit => visit.line == step.line)
+    expect (found.reaches[at] is none) == seen.is_empty()
+    reach = found.reaches[at] else continue
     expect reach.runs == seen.size
     expect reach.hops == seen.map(visit => visit.above.hops).max()
-    expect (reach.ceiling?.nanos else model.forever) == seen.map(visit => visit.above.limit).max()
+    expect (reach.ceiling?.nanos else plans.forever) == seen.map(visit => visit.above.limit).max()
   }
 }

@@ -1,4 +1,5 @@
 import ./model
+import ./plans
 import ./topology
 
 // The report's lines, without the padding between columns.
@@ -27,12 +28,13 @@ test "a wait with a limit only above it is capped, and not unbounded" {
 }
 
 test "a step is unbounded just when the model could wait for it forever" (seed: u64) {
-  system = model.random_system(seed)
-  visits = model.play(system)
-  found = analysis.of(system, model.start_of(system))
+  plan = plans.random_plan(seed)
+  found = model.analyze(plan)
+  visits = model.play(plan)
   for at in found.reached_steps() {
+    seen = visits.filter(visit => visit.line == found.system.steps[at].line)
     expect (wait_at(found, at) == "unbounded")
-      == visits.any(visit => visit.at == at and min(visit.took, visit.above.limit) >= model.forever)
+      == seen.any(visit => min(visit.took, visit.above.limit) >= plans.forever)
   }
 
   expect render(found).contains("EVERY LEVEL")

@@ -1,3 +1,7 @@
+import ./model { as_bound }
+import ./plans { Planned }
+import ./policy { Policy }
+
 fn refusal(text: Str) -> Text {
   _ = parse(text) catch problem { return "{problem.line}: {problem.message}" }
   "accepted"
@@ -36,4 +40,31 @@ test "each service is described exactly once" {
   expect refusal("service a\n call bb\nservice b").starts_with("2: there's no service named bb")
   expect refusal("service a\n\nservice a") == "3: a is already described on line 1"
   expect refusal("# nothing yet\n").starts_with("1: there's no service here")
+}
+
+fn kind_in_plan(step: Planned) -> Kind {
+  match step.action {
+    :service => :service(step.service)
+    :call(name) => :call(name, Policy {
+      timeout: as_bound(step.timeout),
+      attempts: step.attempts,
+      pauses: step.pauses.map(pause => durations.Nanos(pause)),
+    })
+    :work(time) => :work(as_bound(time))
+    :sequence => :sequence
+    :parallel => :parallel
+  }
+}
+
+test "every step, retry and pause is read as it was planned, and in its place" (seed: u64) {
+  plan = plans.random_plan(seed)
+  system = parse(plan.text())
+  expect system.in_file_order().map(at => system.steps[at].line) == plan.steps.keys()
+  for step in system.steps {
+    planned = plan.step(step.line)
+    expect step.kind == kind_in_plan(planned)
+    expect step.deadline == as_bound(planned.deadline)
+    expect step.service == planned.service and step.depth == planned.depth
+    expect step.parts.map(part => system.steps[part].line) == planned.parts
+  }
 }

@@ -1,4 +1,5 @@
 import ./model
+import ./plans
 
 // The wait for the service named a, or the line of an overflow.
 fn wait_for(text: Str) -> Text {
@@ -51,7 +52,12 @@ test "a total that has a hang in it has no limit, in any order" {
 }
 
 test "every wait is the one that the model's slowest request sees" (seed: u64) {
-  system = model.random_system(seed)
-  timings = worst_cases(system)
-  for visit in model.play(system) { expect timings[visit.at].wait == model.as_bound(visit.took) }
+  plan = plans.random_plan(seed)
+  found = model.analyze(plan)
+  visits = model.play(plan)
+  for at, step in found.system.steps {
+    for visit in visits.filter(visit => visit.line == step.line) {
+      expect found.timings[at].wait == model.as_bound(visit.took)
+    }
+  }
 }
