@@ -1,6 +1,7 @@
 // Random systems. Each is made up first and then written out as a file, so a test knows what the
 // file means without the program's reader. Nothing here uses the program's types.
-import random
+import random { Rng }
+import ./spellings { one_of }
 
 // How long a hang lasts, and the value of a limit that's missing. It's far longer than anything
 // else in a plan. The other times are a few nanoseconds, so that ties are common.
@@ -17,23 +18,27 @@ pub data Planned {
   attempts: Int = 1,
   pauses: List<Int> = [],
   parts: List<Int> = [],  // the lines of what it waits for. For a call, that's the service.
+  has_zero_limit: Bool = false,
 }
 
 pub data Plan {
+  line_break: Text,
   lines: List<Text> = [],
   steps: Map<Int, Planned> = Map(),  // by their lines, in the file's order
 }
 
 // The request starts at s0, wherever that's written.
 pub fn random_plan(seed: u64) -> Plan {
-  var rng = random.new(seed), plan = Plan {}
+  var rng = random.new(seed)
+  var plan = Plan { line_break: one_of(["\n", "\n", "\r\n"], edit rng) }
   count = 2 + rng.below(3)
   var order = List.filled_by(count, index => Int(index))
   rng.shuffle(edit order)
   for index in order {
     deadline = maybe_limit(edit rng, 4)
-    line = plan.add(Planned { action: :service, service: "s{index}", depth: 0, deadline })
-    if rng.below(8) > 0 { plan.add_steps(edit rng, line, index + 1, count) }
+    service = Planned { action: :service, service: "s{index}", depth: 0, deadline }
+    line = plan.add(edit rng, service, indent: "")
+    if rng.below(8) > 0 { plan.add_steps(edit rng, line, "", index + 1, count) }
   }
 
   for line in plan.steps.keys() {
@@ -43,7 +48,7 @@ pub fn random_plan(seed: u64) -> Plan {
   plan
 }
 
-pub fn Plan.text(self) -> Text { @lines.join("\n") }
+pub fn Plan.text(self) -> Text { @lines.join(@line_break) }
 
 pub fn Plan.step(self, line: Int) -> Planned { @steps.get(line) else panic("no step on this line") }
 
@@ -52,8 +57,9 @@ pub fn Plan.line_of(self, service: Str) -> Int {
 }
 
 // The steps only call services from `first` on, so there's no circle.
-fn Plan.add_steps(edit self, edit rng: random.Rng, parent: Int, first: Int, count: Int) {
+fn Plan.add_steps(edit self, edit rng: Rng, parent: Int, outer: Str, first: Int, count: Int) {
   above = @step(parent)
+  indent = outer + one_of([" ", "  ", "    ", "\t"], edit rng)
   for _ in 0..if rng.below(8) == 0 { 3 } else { 1 + rng.below(2) } {
     deadline = maybe_limit(edit rng, 6)
     var step = Planned {
@@ -77,13 +83,13 @@ fn Plan.add_steps(edit self, edit rng: random.Rng, parent: Int, first: Int, coun
       step.action = :work(if rng.below(10) == 0 { forever } else { rng.below(6) })
     }
 
-    line = @add(step)
+    line = @add(edit rng, step, indent)
     @add_part(parent, line)
-    if step.action is :sequence | :parallel { @add_steps(edit rng, line, first, count) }
+    if step.action is :sequence | :parallel { @add_steps(edit rng, line, indent, first, count) }
   }
 }
 
-fn maybe_limit(edit rng: random.Rng, one_in: Int) -> Int {
+fn maybe_limit(edit rng: Rng, one_in: Int) -> Int {
   if rng.below(one_in) > 0 { return forever }
 
   // Some limits are long enough to last into a caller's retries.
@@ -92,34 +98,18 @@ fn maybe_limit(edit rng: random.Rng, one_in: Int) -> Int {
 }
 
 // Writes the step at the end of the file, and returns its line.
-fn Plan.add(edit self, step: Planned) -> Int {
-  @lines.push(" ".repeat(step.depth) + written(step))
-  @steps[@lines.size] = step
+fn Plan.add(edit self, edit rng: Rng, step: Planned, indent: Str) -> Int {
+  while rng.below(6) == 0 {
+    @lines.push(one_of(["", " \t", "# call s0", "   # work 1h"], edit rng))
+  }
+
+  written = spellings.write(step, edit rng)
+  @lines.push(indent + written.text)
+  @steps[@lines.size] = Planned { ..step, has_zero_limit: written.has_zero_limit }
   @lines.size
 }
 
 fn Plan.add_part(edit self, line: Int, part: Int) {
   edit step = @steps.get(line) else panic("no step on this line")
   step.parts.push(part)
-}
-
-fn written(step: Planned) -> Text {
-  var text: Text = match step.action {
-    :service => "service {step.service}"
-    :call(name) => "call {name} timeout {limit_text(step.timeout)} retries {step.attempts - 1}"
-    :work(time) => if time == forever { "work unknown" } else { "work {time}ns" }
-    :sequence => "sequence"
-    :parallel => "parallel"
-  }
-
-  if step.pauses.size > 0 {
-    text.add(" pause " + step.pauses.map(time => "{time}ns").join(", "))
-  }
-
-  if step.deadline < forever { text.add(" deadline {step.deadline}ns") }
-  text
-}
-
-fn limit_text(limit: Int) -> Text {
-  if limit == forever { "0" } else { "{limit}ns" }
 }
