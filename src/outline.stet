@@ -16,6 +16,7 @@ type Open { at: Size, indent: Str, child_indent: Str? = none }
 pub fn parse(text: Str) -> List<Entry> {
   var entries = List<Entry>(), open = List<Open>()
   for index, line in text.trim_prefix("\u{feff}").lines() {
+    check_is_one_line(line, index + 1)
     parsed = statement.parse(index + 1, line) else continue
     indent = line[..line.size - line.trim_start().size]
     if parsed.kind is :service(name) {
@@ -34,6 +35,17 @@ pub fn parse(text: Str) -> List<Entry> {
 
   for entry in entries { check_not_empty(entry) }
   entries
+}
+
+// Many editors show a carriage return as a line break. After a comment, what looks like the next
+// step would be dropped with it, and the wait would be too short.
+fn check_is_one_line(text: Str, line: Int) {
+  if text.trim().has('\r') {
+    fail Problem {
+      line,
+      message: "there's a carriage return inside this line. Save the file with LF or CR LF endings",
+    }
+  }
 }
 
 // Closes the entries that a line with this indentation isn't under, and returns the one that it is.

@@ -43,3 +43,9 @@ test "unclear indentation is refused at its line" {
 test "a bad duration is refused at its line" {
   expect refusal("service a\n\n  work 5\n").starts_with("3: bad work: missing unit")
 }
+
+test "a step can't hide behind a comment and a lone carriage return" {
+  expect refusal(each("service a\n work 1s # x\r work 5s", "service a\n # x\r work 5s\n work 1s"))
+    .starts_with("2: there's a carriage return inside this line")
+  expect refusal("service a # x\r\r\n work 1s\r") == "accepted"
+}
