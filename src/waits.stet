@@ -26,6 +26,9 @@ pub fn worst_cases(system: Topology) -> List<Timing> {
   // Each wait is exactly what the rule gives.
   claim if succeeds { follows_rule(system.steps, result) }
 
+  // It only refuses a total that doesn't fit, and it names that total's line.
+  claim if fails Problem(problem) { overflows_on(system.steps, problem.line) }
+
   var timings = List<Timing>()
   for at, step in system.steps {
     invariant follows_rule(system.steps[..at], timings)
@@ -53,7 +56,7 @@ pub fn worst_cases(system: Topology) -> List<Timing> {
 fn time_needed(step: Step, waits: [Bound]) -> Bound? {
   require waits.size == step.parts.size
 
-  claim if result is some(needed) { is_worst_case(step, waits, needed) }
+  claim is_worst_case(step, waits, result)
 
   match step.kind {
     :work(time) => time
@@ -114,7 +117,8 @@ spec fn is_checked(answer: Bound?, total: Int) -> Bool {
   }
 }
 
-spec fn is_worst_case(step: Step, waits: [Bound], needed: Bound) -> Bool {
+// `needed` is none for a total that doesn't fit.
+spec fn is_worst_case(step: Step, waits: [Bound], needed: Bound?) -> Bool {
   match step.kind {
     :work(time) => needed == time
     :service(_) if waits.size == 0 => needed == :unlimited
@@ -123,8 +127,9 @@ spec fn is_worst_case(step: Step, waits: [Bound], needed: Bound) -> Bool {
     } else {
       is_checked(needed, waits.sum(nanos_in))
     }
-    :parallel => (every wait in waits { not wait.exceeds(needed) })
-      and (waits.has(needed) or needed == :at_most(0))
+    :parallel => needed is some(longest)
+      and (every wait in waits { not wait.exceeds(longest) })
+      and (waits.has(longest) or longest == :at_most(0))
     :call(_, policy) => waits.size == 1 and match shorter(waits[0], policy.timeout) {
       :at_most(each) =>
         is_checked(needed, policy.attempts * each + paused(policy.pauses, policy.attempts))
@@ -141,5 +146,15 @@ spec fn follows_rule(steps: [Step], timings: [Timing]) -> Bool {
   timings.size == steps.size and every at, step in steps {
     is_worst_case(step, waits_of(step.parts, timings), timings[at].needed)
       and timings[at].wait == shorter(timings[at].needed, step.deadline)
+  }
+}
+
+// Every step before the one on this line has its exact wait, and those give it too large a total.
+spec fn overflows_on(steps: [Step], line: Int) -> Bool {
+  any earlier: List<Timing> {
+    earlier.size < steps.size
+      and follows_rule(steps[..earlier.size], earlier)
+      and steps[earlier.size].line == line
+      and is_worst_case(steps[earlier.size], waits_of(steps[earlier.size].parts, earlier), none)
   }
 }
