@@ -30,6 +30,10 @@ pub spec fn can_happen(steps: [Step], at: Int, run: Run) -> Bool {
   }
 }
 
+pub spec fn can_take(steps: [Step], at: Int, time: Int) -> Bool {
+  any run: Run { can_happen(steps, at, run) and run.took == time }
+}
+
 pub spec fn is_within(took: Int, bound: Bound) -> Bool {
   if bound is :at_most(limit) { took <= limit } else { true }
 }

@@ -14,7 +14,13 @@ pub data Step {
   service: Text,      // the service that this line declares or belongs to
   depth: Size,        // how deeply it's indented in that service
   parts: List<Size>,  // the positions of what it waits for. For a call, that's the service.
-} where kind is not :call(_, _) or parts.size == 1
+}
+  where match kind {
+    :call(_, _) => parts.size == 1
+    :work(_) => parts.size == 0
+    :sequence | :parallel => parts.size > 0
+    :service(_) => true
+  }
 
 // A step comes after all of its parts. So one pass forward works upward from the dependencies, and
 // one pass backward works down to them, however many paths lead to a shared service.

@@ -4,7 +4,7 @@ part proofs/waits
 import ./durations { Bound, Nanos, longer, shorter }
 import ./policy { Policy, more_attempts_take_longer, paused }
 import ./problem { Problem }
-import ./runs { Run, can_happen, is_within, waited }
+import ./runs { Run, can_happen, can_take, is_within, waited }
 import ./topology { Step, Topology }
 
 pub data Timing {
@@ -19,6 +19,16 @@ pub fn worst_cases(system: Topology) -> List<Timing> {
     every at in 0..result.size {
       every run: Run {
         if can_happen(system.steps, at, run) { is_within(run.took, result[at].wait) }
+      }
+    }
+  }
+
+  // **Never too long.** The step can really take any time up to its wait, or any time at all if it
+  // has no limit.
+  claim if succeeds {
+    every at in 0..result.size {
+      every time: Nanos {
+        if is_within(time, result[at].wait) { can_take(system.steps, at, time) }
       }
     }
   }
@@ -47,6 +57,14 @@ pub fn worst_cases(system: Topology) -> List<Timing> {
     }
   } by {
     no_run_takes_longer(system, timings, at, run)
+  }
+
+  prove every at in 0..timings.size {
+    every time: Nanos {
+      if is_within(time, timings[at].wait) { can_take(system.steps, at, time) }
+    }
+  } by {
+    some_run_takes_as_long(system, timings, at, time)
   }
 
   timings

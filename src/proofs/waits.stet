@@ -1,5 +1,5 @@
-// Why waits that follow the rule are never too short: by induction, from a step's parts to the
-// step.
+// Why waits that follow the rule are never too short or too long: by induction, from a step's parts
+// to the step.
 part of waits
 
 proof fn no_run_takes_longer(system: Topology, timings: [Timing], at: Int, run: Run) {
@@ -51,5 +51,102 @@ proof fn sequence_fits(parts: [Run], waits: [Bound]) {
 
   if parts.size > 0 {
     sequence_fits(parts[..parts.size - 1], waits[..waits.size - 1])
+  }
+}
+
+// A run that takes `time`, in which every attempt is made, and each part takes that long too if its
+// own wait allows.
+spec fn run_lasting(system: Topology, timings: [Timing], at: Int, time: Int) -> Run {
+  require 0 <= at < system.steps.size, timings.size == system.steps.size
+  decreases (at, 1, 0)
+  claim result.took == time
+
+  step = system.steps[at]
+  parts = first_runs(system, timings, at, time, step.parts.size)
+  if step.kind is :call(_, policy) {
+    return Run { took: time, parts: range_list(0, policy.attempts).map(_ => parts[0]) }
+  }
+
+  Run { took: time, parts }
+}
+
+// The runs of the step's first `count` parts.
+spec fn first_runs(system: Topology, timings: [Timing], at: Int, time: Int, count: Int) -> [Run] {
+  require 0 <= at < system.steps.size, timings.size == system.steps.size
+  require 0 <= count <= system.steps[at].parts.size
+  decreases (at, 0, count)
+  claim result.size == count
+
+  if count == 0 { return [] }
+  part = system.steps[at].parts[count - 1]
+  first_runs(system, timings, at, time, count - 1)
+    + [run_lasting(system, timings, part, waited(time, timings[part].wait))]
+}
+
+proof fn each_first_run(system: Topology, timings: [Timing], at: Int, time: Int, count: Int) {
+  require 0 <= at < system.steps.size, timings.size == system.steps.size
+  require 0 <= count <= system.steps[at].parts.size
+
+  claim every i, part in system.steps[at].parts[..count] {
+    first_runs(system, timings, at, time, count)[i]
+      == run_lasting(system, timings, part, waited(time, timings[part].wait))
+  }
+
+  if count > 0 { each_first_run(system, timings, at, time, count - 1) }
+}
+
+proof fn some_run_takes_as_long(system: Topology, timings: [Timing], at: Int, time: Int) {
+  require follows_rule(system.steps, timings), 0 <= at < timings.size
+  require time >= 0, is_within(time, timings[at].wait)
+  decreases at
+
+  claim can_happen(system.steps, at, run_lasting(system, timings, at, time))
+
+  step = system.steps[at]
+  waits = waits_of(step.parts, timings)
+  run = run_lasting(system, timings, at, time)
+  each_first_run(system, timings, at, time, step.parts.size)
+  prove every part in step.parts {
+    can_happen(
+      system.steps,
+      part,
+      run_lasting(system, timings, part, waited(time, timings[part].wait)),
+    )
+  } by {
+    some_run_takes_as_long(system, timings, part, waited(time, timings[part].wait))
+  }
+
+  match step.kind {
+    :work(_) => {}
+    :call(_, policy) => {
+      attempts_fill(run.parts, policy.timeout, waited(waited(time, waits[0]), policy.timeout))
+      prove policy.attempts * time >= time
+    }
+    :service(_) | :sequence => sequence_fills(run.parts, waits, time)
+    :parallel => {
+      prove every i in 0..waits.size { run.parts[i].took == waited(time, waits[i]) }
+    }
+  }
+}
+
+proof fn attempts_fill(attempts: [Run], timeout: Bound, each: Int) {
+  require every attempt in attempts { waited(attempt.took, timeout) == each }
+
+  claim attempts.sum(attempt => waited(attempt.took, timeout)) == attempts.size * each
+
+  if attempts.size > 0 { attempts_fill(attempts[..attempts.size - 1], timeout, each) }
+}
+
+// Either one part takes the whole time, or each takes its whole wait.
+proof fn sequence_fills(parts: [Run], waits: [Bound], time: Int) {
+  require parts.size == waits.size, time >= 0
+  require every i in 0..waits.size { parts[i].took == waited(time, waits[i]) }
+
+  spec total = parts.sum(part => part.took)
+  claim total >= 0
+  claim total >= time or (not waits.has(:unlimited) and total == waits.sum(nanos_in))
+
+  if parts.size > 0 {
+    sequence_fills(parts[..parts.size - 1], waits[..waits.size - 1], time)
   }
 }
