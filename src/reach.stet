@@ -1,14 +1,17 @@
 // What one request means for each step below it: how often it runs, and how long anyone waits.
-part proofs/reach
+part proofs/counts, proofs/reach
 
 import ./limit { Limit, deadline_of, timeout_of }
 import ./problem { Problem }
 import ./routes { Route, calls_on, gives_up_within, is_tightest, leads_to, passes }
+import ./runs { Run, can_happen, times_in }
 import ./topology { Step, Topology }
 
+pub type Count = Int where 0 <= it
+
 pub data Reach {
-  runs: Int,  // The most times that the step can run. For a service, those are its requests.
-  hops: Int,  // the number of calls on the longest path to it
+  runs: Count,  // The most times that the step can run. For a service, those are its requests.
+  hops: Int,    // the number of calls on the longest path to it
 
   // The limit above the step that ends the wait for it, on the path with the most patient callers.
   // It's none if any path has no limit.
@@ -18,6 +21,21 @@ pub data Reach {
 // Returns a Reach for each of the system's steps, or none for a step that the request never gets
 // to. Deadlines don't lower the counts, since work may go on after its caller has given up.
 pub fn from_start(system: Topology, start: Size) -> List<Reach?> {
+  // **Never too few.** However the request goes, no step runs more often than its count.
+  claim if succeeds {
+    every at, found in result {
+      every run: Run {
+        if can_happen(system.steps, start, run) { times_in(run, at) <= runs_in(found) }
+      }
+    }
+  }
+
+  // Each count is exact, so none has wrapped or been clamped.
+  claim if succeeds { has_exact_counts(system.steps, start, result) }
+
+  // It only refuses a count that doesn't fit, and it names that count's line.
+  claim if fails Problem(problem) { has_too_many_on(system.steps, start, problem.line) }
+
   // Each depth and each ceiling is the worst of all the routes from the start to its step.
   claim if succeeds { sums_up_routes(system.steps, start, result) }
 
@@ -26,10 +44,20 @@ pub fn from_start(system: Topology, start: Size) -> List<Reach?> {
   proof the_start_is_summed_up(system.steps, start, reaches)
   for at in reverse 0..system.steps.size {
     invariant sums_up_routes_from(system.steps, start, reaches, at)
+    invariant has_counts_from(system.steps, start, reaches, at)
 
     spec before = reaches
+    proof overflow_is_real(system, start, at, reaches)
     pass_down(system, at, edit reaches)
     proof one_more_is_summed_up(system, start, at, before, reaches)
+  }
+
+  prove every at in 0..reaches.size {
+    every run: Run {
+      if can_happen(system.steps, start, run) { times_in(run, at) <= runs_in(reaches[at]) }
+    }
+  } by {
+    no_run_has_more(system, run, start, at)
   }
 
   reaches
@@ -37,7 +65,10 @@ pub fn from_start(system: Topology, start: Size) -> List<Reach?> {
 
 // Adds the step at `at` to the callers of each of its parts.
 fn pass_down(system: Topology, at: Size, edit reaches: List<Reach?>) {
+  require reaches.size == system.steps.size
+
   claim if succeeds { is_passed_down(system.steps[at], at, old reaches, reaches) }
+  claim if fails Problem(problem) { overflows_from(system.steps, at, old reaches, problem.line) }
 
   step = system.steps[at]
   reach = reaches[at] else return
@@ -97,6 +128,46 @@ pub fn deepest_services(system: Topology, reaches: [Reach?]) -> List<Size> {
   system.in_file_order().filter(at => {
     system.steps[at].kind is :service(_) and reaches[at]?.hops == most_hops
   })
+}
+
+// The most times that one request can run the step at `at`.
+pub spec fn most_runs(steps: [Step], start: Int, at: Int) -> Int { runs_from(steps, start, at, 0) }
+
+// The same, counting only the callers from position `first` on. Attempts multiply, and callers add.
+pub spec fn runs_from(steps: [Step], start: Int, at: Int, first: Int) -> Int {
+  decreases steps.size - first
+  claim result >= 0
+
+  if not 0 <= first < steps.size {
+    return if at == start { 1 } else { 0 }
+  }
+
+  runs_from(steps, start, at, first + 1)
+    + runs_from(steps, start, first, first + 1) * runs_per_caller(steps[first], at)
+}
+
+// How often one run of the caller can run the step at `at` directly.
+pub spec fn runs_per_caller(caller: Step, at: Int) -> Int {
+  claim result >= 0
+
+  attempts_of(caller) * caller.parts.count(part => part == at)
+}
+
+pub spec fn attempts_of(step: Step) -> Int {
+  if step.kind is :call(_, policy) { policy.attempts } else { 1 }
+}
+
+pub spec fn runs_in(found: Reach?) -> Int { found?.runs else 0 }
+
+pub spec fn has_exact_counts(steps: [Step], start: Int, reaches: [Reach?]) -> Bool {
+  every at, found in reaches { runs_in(found) == most_runs(steps, start, at) }
+}
+
+// The line has a call that sends too many requests, or a service that gets too many.
+pub spec fn has_too_many_on(steps: [Step], start: Int, line: Int) -> Bool {
+  any at, step in steps {
+    step.line == line and most_runs(steps, start, at) * attempts_of(step) > Int.max_value()
+  }
 }
 
 pub spec fn sums_up_routes(steps: [Step], start: Int, reaches: [Reach?]) -> Bool {

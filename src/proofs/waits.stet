@@ -64,10 +64,10 @@ spec fn run_lasting(system: Topology, timings: [Timing], at: Int, time: Int) -> 
   step = system.steps[at]
   parts = first_runs(system, timings, at, time, step.parts.size)
   if step.kind is :call(_, policy) {
-    return Run { took: time, parts: range_list(0, policy.attempts).map(_ => parts[0]) }
+    return Run { at, took: time, parts: range_list(0, policy.attempts).map(_ => parts[0]) }
   }
 
-  Run { took: time, parts }
+  Run { at, took: time, parts }
 }
 
 // The runs of the step's first `count` parts.
