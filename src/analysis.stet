@@ -1,16 +1,33 @@
 // Everything that's worked out about one request, before any of it is put into words.
+import ./problem { Problem }
 import ./reach { Reach }
 import ./topology { Topology }
 import ./waits { Timing }
 
-pub data Analysis {
-  system: Topology,
-  start: Size,            // the service that gets the request
-  timings: List<Timing>,  // one for each step
-  reaches: List<Reach?>,  // one for each step
+// The claims are on the type, so they hold of whatever a report is made from.
+pub type Analysis {
+  pub readonly system: Topology,
+  pub readonly start: Size,            // the service that gets the request
+  pub readonly timings: List<Timing>,  // one for each step
+  pub readonly reaches: List<Reach?>,  // one for each step
 }
+  claim @start < @system.steps.size
+  claim waits.follows_rule(@system.steps, @timings)
+  claim waits.is_never_too_short(@system.steps, @timings)
+  claim waits.is_never_too_long(@system.steps, @timings)
+  claim reach.has_exact_counts(@system.steps, @start, @reaches)
+  claim reach.is_never_too_few(@system.steps, @start, @reaches)
+  claim reach.sums_up_routes(@system.steps, @start, @reaches)
 
 pub fn of(take system: Topology, start: Size) -> Analysis {
+  claim if succeeds { result.system == old system and result.start == start }
+
+  // Nothing is refused but an overflow.
+  claim if fails Problem(problem) {
+    waits.overflows_on((old system).steps, problem.line)
+      or reach.has_too_many_on((old system).steps, start, problem.line)
+  }
+
   timings = waits.worst_cases(system)
   reaches = reach.from_start(system, start)
   Analysis { system, start, timings, reaches }
@@ -18,6 +35,9 @@ pub fn of(take system: Topology, start: Size) -> Analysis {
 
 // The steps that the request gets to, in the file's order.
 pub fn Analysis.reached_steps(self) -> List<Size> {
+  claim every at in result { at < @reaches.size and @reaches[at] is not none }
+  claim every at, found in @reaches { found is none or result.has(at) }
+
   @system.in_file_order().filter(at => @reaches[at] is not none)
 }
 

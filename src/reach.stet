@@ -21,14 +21,7 @@ pub data Reach {
 // Returns a Reach for each of the system's steps, or none for a step that the request never gets
 // to. Deadlines don't lower the counts, since work may go on after its caller has given up.
 pub fn from_start(system: Topology, start: Size) -> List<Reach?> {
-  // **Never too few.** However the request goes, no step runs more often than its count.
-  claim if succeeds {
-    every at, found in result {
-      every run: Run {
-        if can_happen(system.steps, start, run) { times_in(run, at) <= runs_in(found) }
-      }
-    }
-  }
+  claim if succeeds { is_never_too_few(system.steps, start, result) }
 
   // Each count is exact, so none has wrapped or been clamped.
   claim if succeeds { has_exact_counts(system.steps, start, result) }
@@ -128,6 +121,15 @@ pub fn deepest_services(system: Topology, reaches: [Reach?]) -> List<Size> {
   system.in_file_order().filter(at => {
     system.steps[at].kind is :service(_) and reaches[at]?.hops == most_hops
   })
+}
+
+// However the request goes, no step runs more often than its count.
+pub spec fn is_never_too_few(steps: [Step], start: Int, reaches: [Reach?]) -> Bool {
+  every at, found in reaches {
+    every run: Run {
+      if can_happen(steps, start, run) { times_in(run, at) <= runs_in(found) }
+    }
+  }
 }
 
 // The most times that one request can run the step at `at`.

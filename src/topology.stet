@@ -106,6 +106,9 @@ pub fn Topology.find_service(self, name: Str) -> Size? {
 
 // The positions of all the steps, in the file's order.
 pub fn Topology.in_file_order(self) -> List<Size> {
+  claim result.size == @steps.size and every at in 0..@steps.size { result.has(at) }
+  claim every at in result { at < @steps.size }
+
   List.filled_by(@steps.size, at => Size(at)).sorted_by(at => @steps[at].line)
 }
 

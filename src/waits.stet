@@ -14,24 +14,8 @@ pub data Timing {
 
 // Returns a Timing for each of the system's steps.
 pub fn worst_cases(system: Topology) -> List<Timing> {
-  // **Never too short.** However a step runs, it ends within the wait that's given for it.
-  claim if succeeds {
-    every at in 0..result.size {
-      every run: Run {
-        if can_happen(system.steps, at, run) { is_within(run.took, result[at].wait) }
-      }
-    }
-  }
-
-  // **Never too long.** The step can really take any time up to its wait, or any time at all if it
-  // has no limit.
-  claim if succeeds {
-    every at in 0..result.size {
-      every time: Nanos {
-        if is_within(time, result[at].wait) { can_take(system.steps, at, time) }
-      }
-    }
-  }
+  claim if succeeds { is_never_too_short(system.steps, result) }
+  claim if succeeds { is_never_too_long(system.steps, result) }
 
   // Each wait is exactly what the rule gives.
   claim if succeeds { follows_rule(system.steps, result) }
@@ -122,6 +106,24 @@ fn with_retries(policy: Policy, service_wait: Bound) -> Bound? {
   :at_most(try Nanos.of(policy.time_through(policy.attempts, each)))
 }
 
+// However a step runs, it ends within the wait that's given for it.
+pub spec fn is_never_too_short(steps: [Step], timings: [Timing]) -> Bool {
+  every at, timing in timings {
+    every run: Run {
+      if can_happen(steps, at, run) { is_within(run.took, timing.wait) }
+    }
+  }
+}
+
+// A step can really take any time up to its wait, or any time at all if it has no limit.
+pub spec fn is_never_too_long(steps: [Step], timings: [Timing]) -> Bool {
+  every at, timing in timings {
+    every time: Nanos {
+      if is_within(time, timing.wait) { can_take(steps, at, time) }
+    }
+  }
+}
+
 spec fn nanos_in(bound: Bound) -> Int {
   if bound is :at_most(nanos) { nanos } else { 0 }
 }
@@ -160,7 +162,7 @@ spec fn waits_of(parts: [Size], timings: [Timing]) -> [Bound] {
   parts.map(part => if part < timings.size { timings[part].wait } else { Bound.unlimited })
 }
 
-spec fn follows_rule(steps: [Step], timings: [Timing]) -> Bool {
+pub spec fn follows_rule(steps: [Step], timings: [Timing]) -> Bool {
   timings.size == steps.size and every at, step in steps {
     is_worst_case(step, waits_of(step.parts, timings), timings[at].needed)
       and timings[at].wait == shorter(timings[at].needed, step.deadline)
@@ -168,7 +170,7 @@ spec fn follows_rule(steps: [Step], timings: [Timing]) -> Bool {
 }
 
 // Every step before the one on this line has its exact wait, and those give it too large a total.
-spec fn overflows_on(steps: [Step], line: Int) -> Bool {
+pub spec fn overflows_on(steps: [Step], line: Int) -> Bool {
   any earlier: List<Timing> {
     earlier.size < steps.size
       and follows_rule(steps[..earlier.size], earlier)
