@@ -1,9 +1,12 @@
 // Finds the retries that a timeout or a deadline above them could cut off.
+part proofs/budgets
+
 import ./analysis { Analysis }
 import ./durations { Bound, Nanos, shorter }
 import ./limit { Limit, deadline_of, timeout_of }
 import ./policy { Attempts, Policy, more_attempts_take_longer, paused }
-import ./topology { Step }
+import ./routes { Route, comes_from, leads_to }
+import ./time_left { Descent, attempt_bound, descends_to, left_after, left_for_part, run_out }
 
 // The least that can be left of a limit when a step starts. It's none if it can have run out.
 pub data Budget { limit: Limit, left: Nanos? }
@@ -47,25 +50,75 @@ fn attempt_time(found: Analysis, call: Size, policy: Policy) -> Bound {
 // The tightest budget that each step can start with, counting its own deadline, or none if there's
 // no limit. Every call above it is on its last attempt if `is_late`, and otherwise on its first.
 fn budgets(found: Analysis, is_late: Bool) -> List<Budget?> {
-  var all = found.system.steps.map(step => fresh(deadline_of(step)))
-  for at, step in reverse found.system.steps {
-    if found.reaches[at] is none { continue }
-    var budget = all[at]
-    if step.kind is :call(_, policy) {
-      if is_late {
-        budget = spend(budget, last_start(policy, attempt_time(found, at, policy)))
+  // No route from any limit leaves a step less time than its budget.
+  claim result.size == found.system.steps.size and every at, budget in result {
+    every descent: Descent {
+      if descends_to(found, descent, at) {
+        leaves_at_most(budget, left_after(found, descent.limit, descent.route, is_late))
       }
-
-      budget = tighter(budget, fresh(timeout_of(step)))
-    }
-
-    for part in step.parts {
-      all[part] = tighter(all[part], budget)
-      if step.kind is not :parallel { budget = spend(budget, found.timings[part].wait) }
     }
   }
 
+  // Some route leaves just that much of the budget's limit.
+  claim every at, budget in result {
+    if found.reaches[at] is not none and budget is some(known) {
+      can_be_left(found, at, known, is_late)
+    }
+  }
+
+  var all = found.system.steps.map(step => fresh(deadline_of(step)))
+  proof own_deadlines_are_least(found, all, is_late)
+  for at in reverse 0..found.system.steps.size {
+    invariant are_least_from(found, all, is_late, at)
+
+    if found.reaches[at] is none {
+      proof unreached_hands_nothing_down(found, at, all, is_late)
+      continue
+    }
+
+    spec before = all
+    hand_down(found, at, is_late, edit all)
+    proof one_more_is_least(found, at, is_late, before, all)
+  }
+
   all
+}
+
+// Lowers the budget of each of the step's parts to what the step can leave it.
+fn hand_down(found: Analysis, at: Size, is_late: Bool, edit all: List<Budget?>) {
+  require at < all.size, all.size == found.system.steps.size
+
+  claim is_handed_down(
+    found,
+    at,
+    (old all)[at],
+    is_late,
+    found.system.steps[at].parts.size,
+    old all,
+    all,
+  )
+
+  step = found.system.steps[at]
+  var budget = all[at]
+  if step.kind is :call(_, policy) {
+    if is_late {
+      budget = spend(budget, last_start(policy, attempt_time(found, at, policy)))
+    }
+
+    budget = tighter(budget, fresh(timeout_of(step)))
+  }
+
+  for index, part in step.parts {
+    invariant is_handed_down(found, at, (old all)[at], is_late, index, old all, all)
+    invariant index == step.parts.size
+      or is_low_enough(found, at, index, (old all)[at], is_late, budget)
+    invariant index == step.parts.size
+      or budget is none
+      or is_handed(found, at, index, (old all)[at], is_late, budget)
+
+    all[part] = tighter(all[part], budget)
+    if step.kind is not :parallel { budget = spend(budget, found.timings[part].wait) }
+  }
 }
 
 fn fresh(limit: Limit?) -> Budget? {
@@ -131,4 +184,21 @@ fn first_to_overrun(policy: Policy, each: Nanos, left: Nanos) -> Attempts? {
   }
 
   low
+}
+
+pub spec fn time_in(budget: Budget) -> Int {
+  if budget.left is some(nanos) { nanos } else { run_out }
+}
+
+spec fn leaves_at_most(budget: Budget?, time: Int) -> Bool {
+  budget is some(known) and time_in(known) <= time
+}
+
+// Whether some route from the budget's limit to the step at `at` leaves just that much of it.
+pub spec fn can_be_left(found: Analysis, at: Int, budget: Budget, is_late: Bool) -> Bool {
+  any descent: Descent {
+    descent.limit == budget.limit
+      and descends_to(found, descent, at)
+      and left_after(found, descent.limit, descent.route, is_late) == time_in(budget)
+  }
 }

@@ -1,5 +1,6 @@
 import ./model
 import ./plans
+import ./topology
 
 // Each cutoff as its call's line, its first attempt, its limit's line and the time that's left.
 fn cutoffs_in(text: Str) -> List<Text> {

@@ -3,7 +3,7 @@ part proofs/counts, proofs/reach
 
 import ./limit { Limit, deadline_of, timeout_of }
 import ./problem { Problem }
-import ./routes { Route, calls_on, gives_up_within, is_tightest, leads_to, passes }
+import ./routes { Route, calls_on, comes_from, gives_up_within, is_tightest, leads_to, passes }
 import ./runs { Run, can_happen, times_in }
 import ./topology { Step, Topology }
 

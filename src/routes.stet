@@ -16,8 +16,9 @@ pub spec fn leads_to(steps: [Step], start: Int, route: Route, at: Int) -> Bool {
   }
 }
 
-pub spec fn is_reached(steps: [Step], start: Int, at: Int) -> Bool {
-  any route: Route { leads_to(steps, start, route, at) }
+// Whether a pass from the callers down has followed the whole route by the time it gets to `done`.
+pub spec fn comes_from(route: Route, done: Int) -> Bool {
+  if route is :down(_, from, _) { from >= done } else { true }
 }
 
 pub spec fn calls_on(steps: [Step], route: Route) -> Int {

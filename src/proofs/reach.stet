@@ -13,10 +13,6 @@ spec fn sums_up_routes_from(steps: [Step], start: Int, reaches: [Reach?], done: 
   }
 }
 
-spec fn comes_from(route: Route, done: Int) -> Bool {
-  if route is :down(_, from, _) { from >= done } else { true }
-}
-
 // Whether `after` is `before` with `added` combined into it `times` times.
 spec fn is_combined(before: Reach?, added: Reach, times: Int, after: Reach?) -> Bool {
   if times == 0 { return after == before }
