@@ -1,12 +1,14 @@
 // Finds the retries that a timeout or a deadline above them could cut off.
-part proofs/budgets
+part proofs/budgets, proofs/cutoffs
 
 import ./analysis { Analysis }
 import ./durations { Bound, Nanos, shorter }
 import ./limit { Limit, deadline_of, timeout_of }
 import ./policy { Attempts, Policy, more_attempts_take_longer, paused }
 import ./routes { Route, comes_from, leads_to }
-import ./time_left { Descent, attempt_bound, descends_to, left_after, left_for_part, run_out }
+import ./time_left {
+  Descent, attempt_bound, can_overrun, descends_to, left_after, left_for_part, overruns, run_out,
+}
 
 // The least that can be left of a limit when a step starts. It's none if it can have run out.
 pub data Budget { limit: Limit, left: Nanos? }
@@ -19,24 +21,51 @@ pub data Cutoff {
   needs_late_start: Bool,  // It only happens while one of the callers above is retrying.
 }
 
+pub fn find(found: Analysis) -> List<Cutoff> {
+  // Each retry that can overrun what's left of a limit is named. It isn't put down to a caller's
+  // retry if it can happen without one.
+  claim every at in 0..found.system.steps.size { names_every_overrun(found, at, result) }
+
+  claim every cutoff in result { is_true_of(found, cutoff) }
+
+  early = budgets(found, is_late: false)
+  late = budgets(found, is_late: true)
+  reached = found.reached_steps()
+  var cutoffs = List<Cutoff>()
+  for index, at in reached {
+    invariant every cutoff in cutoffs { is_true_of(found, cutoff) }
+    invariant every done in reached[..index] { names_every_overrun(found, done, cutoffs) }
+
+    more = cutoffs_at(found, at, early[at], late[at])
+    proof more_still_names(found, cutoffs, more)
+    cutoffs.append(more)
+  }
+
+  proof only_reached_steps_overrun(found, cutoffs)
+  cutoffs
+}
+
 // The first kind of finding points to the limit that's too short for a call. The second would
 // bury it, since a deadline that ends during a caller's retry cuts off everything below. So that's
 // only added where it loses more retries.
-pub fn find(found: Analysis) -> List<Cutoff> {
-  early = budgets(found, is_late: false)
-  late = budgets(found, is_late: true)
+fn cutoffs_at(found: Analysis, at: Size, early: Budget?, late: Budget?) -> List<Cutoff> {
+  proved require at < found.system.steps.size
+  proved require is_least(found, at, early, is_late: false),
+    is_least(found, at, late, is_late: true)
+
+  claim names_every_overrun(found, at, result)
+  claim every cutoff in result { is_true_of(found, cutoff) }
+
   var cutoffs = List<Cutoff>()
-  for at in found.reached_steps() {
-    :call(_, policy) = found.system.steps[at].kind else continue
-    var last_safe = policy.attempts
-    for (start, needs_late_start) in [(early[at], false), (late[at], true)] {
-      budget = start else continue
-      first = first_cut_off(policy, attempt_time(found, at, policy), budget.left) else continue
-      first_retry = max(first, 2)
-      if first_retry <= last_safe {
-        cutoffs.push(Cutoff { at, first, budget, needs_late_start })
-        last_safe = first_retry - 1
-      }
+  :call(_, policy) = found.system.steps[at].kind else return cutoffs
+  var last_safe = policy.attempts
+  for (start, needs_late_start) in [(early, false), (late, true)] {
+    budget = start else continue
+    first = first_cut_off(policy, attempt_time(found, at, policy), budget.left) else continue
+    first_retry = max(first, 2)
+    if first_retry <= last_safe {
+      cutoffs.push(Cutoff { at, first, budget, needs_late_start })
+      last_safe = first_retry - 1
     }
   }
 
@@ -50,20 +79,9 @@ fn attempt_time(found: Analysis, call: Size, policy: Policy) -> Bound {
 // The tightest budget that each step can start with, counting its own deadline, or none if there's
 // no limit. Every call above it is on its last attempt if `is_late`, and otherwise on its first.
 fn budgets(found: Analysis, is_late: Bool) -> List<Budget?> {
-  // No route from any limit leaves a step less time than its budget.
-  claim result.size == found.system.steps.size and every at, budget in result {
-    every descent: Descent {
-      if descends_to(found, descent, at) {
-        leaves_at_most(budget, left_after(found, descent.limit, descent.route, is_late))
-      }
-    }
-  }
-
-  // Some route leaves just that much of the budget's limit.
+  claim result.size == found.system.steps.size
   claim every at, budget in result {
-    if found.reaches[at] is not none and budget is some(known) {
-      can_be_left(found, at, known, is_late)
-    }
+    found.reaches[at] is none or is_least(found, at, budget, is_late)
   }
 
   var all = found.system.steps.map(step => fresh(deadline_of(step)))
@@ -194,6 +212,15 @@ spec fn leaves_at_most(budget: Budget?, time: Int) -> Bool {
   budget is some(known) and time_in(known) <= time
 }
 
+// No route from any limit leaves the step less time than this, and some route leaves just this.
+spec fn is_least(found: Analysis, at: Int, budget: Budget?, is_late: Bool) -> Bool {
+  (every descent: Descent {
+    if descends_to(found, descent, at) {
+      leaves_at_most(budget, left_after(found, descent.limit, descent.route, is_late))
+    }
+  }) and if budget is some(known) { can_be_left(found, at, known, is_late) } else { true }
+}
+
 // Whether some route from the budget's limit to the step at `at` leaves just that much of it.
 pub spec fn can_be_left(found: Analysis, at: Int, budget: Budget, is_late: Bool) -> Bool {
   any descent: Descent {
@@ -201,4 +228,34 @@ pub spec fn can_be_left(found: Analysis, at: Int, budget: Budget, is_late: Bool)
       and descends_to(found, descent, at)
       and left_after(found, descent.limit, descent.route, is_late) == time_in(budget)
   }
+}
+
+spec fn names_every_overrun(found: Analysis, at: Int, cutoffs: [Cutoff]) -> Bool {
+  every retry: Attempts {
+    retry == 1
+      or ((not can_overrun(found, at, retry, is_late: true)
+          or is_named(cutoffs, at, retry, may_be_late: true))
+        and (not can_overrun(found, at, retry, is_late: false)
+          or is_named(cutoffs, at, retry, may_be_late: false)))
+  }
+}
+
+pub spec fn is_named(cutoffs: [Cutoff], at: Int, retry: Int, may_be_late: Bool) -> Bool {
+  any cutoff in cutoffs {
+    cutoff.at == at and cutoff.first <= retry and (may_be_late or not cutoff.needs_late_start)
+  }
+}
+
+// The cutoff has the least time that its call can be left, and just the attempts that overrun it.
+// There's a retry among them, and if that's put down to a caller's retry, it's safe without one.
+pub spec fn is_true_of(found: Analysis, cutoff: Cutoff) -> Bool {
+  step = found.system.steps.get(cutoff.at) else return false
+  :call(_, policy) = step.kind else return false
+  first_retry = max(cutoff.first, 2)
+  is_least(found, cutoff.at, cutoff.budget, cutoff.needs_late_start)
+    and (every attempt in 1..=policy.attempts {
+      overruns(found, cutoff.at, attempt, time_in(cutoff.budget)) == (attempt >= cutoff.first)
+    })
+    and first_retry <= policy.attempts
+    and not (cutoff.needs_late_start and can_overrun(found, cutoff.at, first_retry, is_late: false))
 }

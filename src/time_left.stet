@@ -61,3 +61,21 @@ pub spec fn attempt_bound(found: Analysis, at: Int) -> Bound {
   :call(_, policy) = step.kind else return :unlimited
   shorter(found.timings[step.parts[0]].wait, policy.timeout)
 }
+
+// Whether the call at `at` has this attempt, and can end it more than `left` after the call starts.
+pub spec fn overruns(found: Analysis, at: Int, attempt: Int, left: Int) -> Bool {
+  step = found.system.steps.get(at) else return false
+  :call(_, policy) = step.kind else return false
+  1 <= attempt <= policy.attempts and match attempt_bound(found, at) {
+    :at_most(each) => attempt * each + paused(policy.pauses, attempt) > left
+    :unlimited => true
+  }
+}
+
+// Whether the attempt overruns what's left of some limit, by some route.
+pub spec fn can_overrun(found: Analysis, at: Int, attempt: Int, is_late: Bool) -> Bool {
+  any descent: Descent {
+    descends_to(found, descent, at)
+      and overruns(found, at, attempt, left_after(found, descent.limit, descent.route, is_late))
+  }
+}
