@@ -6,6 +6,7 @@ import ./durations { Bound, Nanos, shorter }
 import ./limit { Limit, deadline_of, timeout_of }
 import ./policy { Attempts, Policy, more_attempts_take_longer, paused }
 import ./routes { Route, comes_from, leads_to }
+import ./runs { Loss, Run, can_be_lost, can_happen, ends_after, is_within, start_of, waited }
 import ./time_left {
   Descent, attempt_bound, can_overrun, descends_to, left_after, left_for_part, overruns, run_out,
 }
@@ -22,6 +23,15 @@ pub data Cutoff {
 }
 
 pub fn find(found: Analysis) -> List<Cutoff> {
+  // However the request goes, a retry that's unfinished when a limit ends is among those named.
+  claim every loss: Loss {
+    if loss.attempt >= 2 and can_be_lost(found.system.steps, found.start, loss) {
+      is_named(result, loss.call, loss.attempt, may_be_late: true)
+    }
+  } by {
+    a_loss_is_an_overrun(found, loss)
+  }
+
   // Each retry that can overrun what's left of a limit is named. It isn't put down to a caller's
   // retry if it can happen without one.
   claim every at in 0..found.system.steps.size { names_every_overrun(found, at, result) }
