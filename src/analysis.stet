@@ -11,7 +11,8 @@ pub type Analysis {
   pub readonly timings: List<Timing>,  // one for each step
   pub readonly reaches: List<Reach?>,  // one for each step
 }
-  claim @start < @system.steps.size
+  claim @start < @system.steps.size and @reaches.size == @system.steps.size
+  claim @reaches[@start] is not none
   claim waits.follows_rule(@system.steps, @timings)
   claim waits.is_never_too_short(@system.steps, @timings)
   claim waits.is_never_too_long(@system.steps, @timings)

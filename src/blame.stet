@@ -2,12 +2,19 @@
 import ./analysis { Analysis }
 import ./durations { Bound }
 import ./limit { Limit, deadline_of, timeout_of }
+import ./routes { has_limit }
+import ./runs { Run, can_happen, is_within }
 
 // The steps from the start down to the end of the chain, taking the slowest part at each level. Of
 // parts that are equally slow, it takes the first.
 pub fn slowest_chain(found: Analysis) -> List<Size> {
+  claim is_slowest_chain(found, result)
+
   var chain: List<Size> = [found.start], at = found.start
   while slowest_part(found, at) is some(part) {
+    invariant chain.first() == found.start and chain.last() == at and at < found.system.steps.size
+    invariant every i in 1..chain.size { is_slowest_part(found, chain[i - 1], chain[i]) }
+
     chain.push(part)
     at = part
   }
@@ -16,9 +23,17 @@ pub fn slowest_chain(found: Analysis) -> List<Size> {
 }
 
 fn slowest_part(found: Analysis, at: Size) -> Size? {
+  claim if result is some(part) {
+    is_slowest_part(found, at, part)
+  } else {
+    found.system.steps[at].parts.size == 0
+  }
+
   parts = found.system.steps[at].parts
   var slowest = try parts.first()
-  for part in parts {
+  for index, part in parts {
+    invariant is_first_slowest(found, parts[..max(index, 1)], slowest)
+
     if found.timings[part].wait.exceeds(found.timings[slowest].wait) { slowest = part }
   }
 
@@ -29,8 +44,27 @@ fn slowest_part(found: Analysis, at: Size) -> Size? {
 pub data GiveUp { at: Size, limit: Limit, needed: Bound }
 
 pub fn give_ups(found: Analysis) -> List<GiveUp> {
+  claim every give_up: GiveUp { result.has(give_up) == is_too_short(found, give_up) }
+
+  // If the request gets to a call whose answer can come after its timeout, that call is listed.
+  claim every at, step in found.system.steps {
+    every answer: Run {
+      if found.reaches[at] is not none
+          and step.kind is :call(_, policy)
+          and can_happen(found.system.steps, step.parts[0], answer)
+          and not is_within(answer.took, policy.timeout) {
+        any give_up in result { give_up.at == at and give_up.limit.setting is :timeout }
+      }
+    }
+  }
+
   var all = List<GiveUp>()
-  for at in found.reached_steps() {
+  reached = found.reached_steps()
+  for index, at in reached {
+    invariant every give_up: GiveUp {
+      all.has(give_up) == (reached[..index].has(give_up.at) and is_limit_of(found, give_up))
+    }
+
     step = found.system.steps[at]
     if timeout_of(step) is some(limit) {
       all.push(GiveUp { at, limit, needed: found.timings[step.parts[0]].wait })
@@ -41,5 +75,54 @@ pub fn give_ups(found: Analysis) -> List<GiveUp> {
     }
   }
 
+  prove every at, step in found.system.steps {
+    if found.reaches[at] is not none and timeout_of(step) is some(limit) {
+      all.has(GiveUp { at: Size(at), limit, needed: found.timings[step.parts[0]].wait })
+    }
+  }
+
   all.filter(each => each.needed.exceeds(:at_most(each.limit.nanos)))
+}
+
+// It begins at the start, takes the slowest part at each level, and ends at a step with no parts.
+pub spec fn is_slowest_chain(found: Analysis, chain: [Size]) -> Bool {
+  end = chain.last() else return false
+  last = found.system.steps.get(end) else return false
+  chain[0] == found.start
+    and (every i in 1..chain.size { is_slowest_part(found, chain[i - 1], chain[i]) })
+    and last.parts.size == 0
+}
+
+spec fn is_slowest_part(found: Analysis, at: Int, part: Int) -> Bool {
+  0 <= at < found.system.steps.size and is_first_slowest(found, found.system.steps[at].parts, part)
+}
+
+// It's one of the parts, none of them is slower, and all those before it are quicker.
+spec fn is_first_slowest(found: Analysis, parts: [Size], slowest: Int) -> Bool {
+  (every part in parts { part < found.timings.size }) and any index in 0..parts.size {
+    parts[index] == slowest
+      and (every part in parts {
+        not found.timings[part].wait.exceeds(found.timings[slowest].wait)
+      })
+      and every part in parts[..index] {
+        found.timings[slowest].wait.exceeds(found.timings[part].wait)
+      }
+  }
+}
+
+// The request gets to the step, which has that limit, and what the limit covers can outlast it.
+pub spec fn is_too_short(found: Analysis, give_up: GiveUp) -> Bool {
+  is_limit_of(found, give_up)
+    and found.reaches[give_up.at] is not none
+    and not (give_up.needed is :at_most(needed) and needed <= give_up.limit.nanos)
+}
+
+// A timeout covers the service that's called, and a deadline covers its own step.
+spec fn is_limit_of(found: Analysis, give_up: GiveUp) -> Bool {
+  step = found.system.steps.get(give_up.at) else return false
+  has_limit(step, give_up.limit)
+    and give_up.needed == match give_up.limit.setting {
+      :timeout => found.timings[step.parts[0]].wait
+      :deadline => found.timings[give_up.at].needed
+    }
 }

@@ -117,6 +117,10 @@ fn looser(a: Limit?, b: Limit?) -> Limit? {
 
 // The services with the most calls between them and the start, in the file's order.
 pub fn deepest_services(system: Topology, reaches: [Reach?]) -> List<Size> {
+  proved require reaches.size == system.steps.size, reaches.any(reach => reach is not none)
+
+  claim every at: Size { result.has(at) == is_deepest(system.steps, reaches, at) }
+
   most_hops = reaches.filter_map(reach => reach?.hops).max()
   system.in_file_order().filter(at => {
     system.steps[at].kind is :service(_) and reaches[at]?.hops == most_hops
@@ -195,4 +199,11 @@ pub spec fn is_attained(steps: [Step], start: Int, at: Int, reach: Reach) -> Boo
     and any route: Route {
       leads_to(steps, start, route, at) and is_tightest(steps, route, reach.ceiling)
     }
+}
+
+pub spec fn is_deepest(steps: [Step], reaches: [Reach?], at: Int) -> Bool {
+  step = steps.get(at) else return false
+  some(some(reach)) = reaches.get(at) else return false
+  step.kind is :service(_)
+    and every other in reaches { other is none or (other?.hops else 0) <= reach.hops }
 }
