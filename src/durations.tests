@@ -29,6 +29,14 @@ test "durations are shown in the units that people use" {
 
 test "Go reads back exactly what is shown" (nanos: Nanos) { expect parse(show(nanos)) == nanos }
 
+// Generated numbers are mostly small, so this spreads their digits over every unit.
+test "Go reads back what is shown at every size" (high: u16, low: u16) {
+  for exponent in 0..=14 {
+    nanos = Int(high) * 10.pow(exponent) + Int(low)
+    expect parse(show(nanos)) == nanos
+  }
+}
+
 test "no limit is longer than every limit" (nanos: Nanos) {
   expect shorter(:unlimited, :at_most(nanos)) == :at_most(nanos)
   expect longer(:at_most(nanos), :unlimited) == :unlimited

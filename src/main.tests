@@ -1,6 +1,7 @@
 // These tests run the real main, with the real Go code, on a simulated machine.
 import server/scenarios { CommandResult, run_command }
 import ./plans { Plan }
+import ./printed
 
 const example_report: [u8] = embed "../test/example.out"
 
@@ -74,6 +75,17 @@ test "a damaged file gets a report or one of its own lines" (position: u16, new_
   _ = calculate(input, none) catch e {
     expect e is Problem(problem) and 1 <= problem.line <= input.split('\n').count()
   }
+}
+
+test "all that's printed about a random system is what the model saw" (seed: u64) with scenarios {
+  with_tool(
+    () => for offset in 0..5 {
+      plan = plans.random_plan(seed +% u64(offset))
+      result = run_command("- --from s0", input: plan.text())
+      expect result.exit_code == 0 and result.stderr == ""
+      printed.check_report(plan, result.stdout)
+    }
+  )
 }
 
 // Adds a line just above a planned step and level with it, so that it takes that step's line.

@@ -23,22 +23,28 @@ fn cut_to(time: Int, limit: Int) -> Int {
 // One time that a step ran.
 pub data Visit {
   line: Int,
+  start: Int,
+  needed: Int,  // how long it would have taken without its own deadline
   took: Int,
   above: Above,
-  cut_off: List<Int>,  // the attempts, counted from 1, that ended after a limit above them had
+  expiries: List<Expiry>,  // those above it, and its own deadline
+  cut_off: List<Int>,      // the attempts, counted from 1, that ended after a limit above them had
 }
 
 // What lies between the start of the request and a visit.
 pub data Above {
   hops: Int = 0,
-  limit: Int = forever,      // the shortest timeout or deadline
-  expiries: List<Int> = [],  // when each of them runs out
+  limit: Int = forever,         // the shortest timeout or deadline
+  expiries: List<Expiry> = [],  // when each of them runs out
   is_retrying: Bool = false,
 }
 
-fn Above.under(self, limit: Int, now: Int) -> Above {
+pub data Expiry { setting: Text, line: Int, limit: Int, time: Int }
+
+fn Above.under(self, setting: Str, line: Int, limit: Int, now: Int) -> Above {
   if limit == forever { return self }
-  Above { ..self, limit: min(@limit, limit), expiries: @expiries + [now + limit] }
+  expiry = Expiry { setting, line, limit, time: now + limit }
+  Above { ..self, limit: min(@limit, limit), expiries: @expiries + [expiry] }
 }
 
 pub fn play(plan: Plan) -> List<Visit> {
@@ -50,7 +56,7 @@ pub fn play(plan: Plan) -> List<Visit> {
 // Returns the time at which the step ends.
 fn visit(plan: Plan, line: Int, start: Int, above: Above, edit visits: List<Visit>) -> Int {
   step = plan.step(line)
-  inside = above.under(step.deadline, start)
+  inside = above.under("deadline", line, step.deadline, start)
   var now = start, cut_off = List<Int>()
   match step.action {
     :work(time) => now += time
@@ -67,18 +73,19 @@ fn visit(plan: Plan, line: Int, start: Int, above: Above, edit visits: List<Visi
       }
 
       called = Above {
-        ..inside.under(step.timeout, now),
+        ..inside.under("timeout", line, step.timeout, now),
         hops: above.hops + 1,
         is_retrying: above.is_retrying or attempt > 0,
       }
 
       answered = visit(plan, step.parts[0], now, called, edit visits)
       now += cut_to(answered - now, step.timeout)
-      if inside.expiries.any(expiry => expiry < now) { cut_off.push(attempt + 1) }
+      if inside.expiries.any(expiry => expiry.time < now) { cut_off.push(attempt + 1) }
     }
   }
 
-  took = cut_to(now - start, step.deadline)
-  visits.push(Visit { line, took, above, cut_off })
+  needed = now - start
+  took = cut_to(needed, step.deadline)
+  visits.push(Visit { line, start, needed, took, above, expiries: inside.expiries, cut_off })
   start + took
 }
