@@ -27,6 +27,8 @@ const hour = 60 * minute
 
 // Writes a duration that Go can read back. Nothing is rounded, so no wait is shown as too short.
 pub fn show(nanos: Nanos) -> Text {
+  claim result.size > 0 and result[0].is_digit()
+
   if nanos == 0 { return "0s" }
   if nanos < microsecond { return "{nanos}ns" }
   if nanos < millisecond { return "{in_units(nanos, microsecond)}us" }
@@ -42,6 +44,8 @@ pub fn show(nanos: Nanos) -> Text {
 // The unit is a power of ten.
 fn in_units(nanos: Nanos, unit: Int) -> Text {
   require unit > 0
+
+  claim result.size > 0 and result[0].is_digit()
 
   var text = "{nanos / unit}", rest = nanos % unit, place = unit
   if rest > 0 { text.push('.') }

@@ -32,6 +32,13 @@ pub spec fn can_happen(steps: [Step], at: Int, run: Run) -> Bool {
   }
 }
 
+// A length of time that, unlike an Int, may be beyond 64 bits.
+pub spec data Span { nanos: Int }
+
+pub spec fn can_hang(steps: [Step], at: Int) -> Bool {
+  every span: Span { span.nanos < 0 or can_take(steps, at, span.nanos) }
+}
+
 pub spec fn can_take(steps: [Step], at: Int, time: Int) -> Bool {
   any run: Run { can_happen(steps, at, run) and run.took == time }
 }

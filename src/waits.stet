@@ -4,7 +4,7 @@ part proofs/waits
 import ./durations { Bound, Nanos, longer, shorter }
 import ./policy { Policy, more_attempts_take_longer, paused }
 import ./problem { Problem }
-import ./runs { Run, can_happen, can_take, is_within, waited }
+import ./runs { Run, Span, can_happen, can_take, is_within, waited }
 import ./topology { Step, Topology }
 
 pub data Timing {
@@ -44,11 +44,13 @@ pub fn worst_cases(system: Topology) -> List<Timing> {
   }
 
   prove every at in 0..timings.size {
-    every time: Nanos {
-      if is_within(time, timings[at].wait) { can_take(system.steps, at, time) }
+    every span: Span {
+      if span.nanos >= 0 and is_within(span.nanos, timings[at].wait) {
+        can_take(system.steps, at, span.nanos)
+      }
     }
   } by {
-    some_run_takes_as_long(system, timings, at, time)
+    some_run_takes_as_long(system, timings, at, span.nanos)
   }
 
   timings
@@ -118,8 +120,8 @@ pub spec fn is_never_too_short(steps: [Step], timings: [Timing]) -> Bool {
 // A step can really take any time up to its wait, or any time at all if it has no limit.
 pub spec fn is_never_too_long(steps: [Step], timings: [Timing]) -> Bool {
   every at, timing in timings {
-    every time: Nanos {
-      if is_within(time, timing.wait) { can_take(steps, at, time) }
+    every span: Span {
+      if span.nanos >= 0 and is_within(span.nanos, timing.wait) { can_take(steps, at, span.nanos) }
     }
   }
 }

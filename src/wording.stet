@@ -3,6 +3,8 @@ import ./analysis { Analysis }
 import ./durations { Bound, Nanos, show }
 import ./limit { Limit }
 import ./policy { Policy }
+import ./routes { Route, is_tightest, leads_to }
+import ./runs { Span, can_hang, can_take }
 import ./topology { Step }
 
 pub fn step_name(step: Step) -> Text {
@@ -25,6 +27,13 @@ pub fn duration_phrase(time: Bound) -> Text {
 
 // A wait is only unbounded if there's no limit above it either.
 pub fn wait_at(found: Analysis, at: Size) -> Text {
+  claim is_wait_text(found, at, result)
+
+  // Nothing below limits the step, and by some route, nothing above it does.
+  claim (result == "unbounded")
+    == (can_hang(found.system.steps, at) and has_route_with_no_limit(found, at))
+
+  proof only_unlimited_can_hang(found, at)
   if found.timings[at].wait is :at_most(nanos) { return show(nanos) }
   if found.reach_of(at).ceiling is some(limit) { "{show(limit.nanos)} cap" } else { "unbounded" }
 }
@@ -82,4 +91,34 @@ fn attempts(service: Str, policy: Policy, service_wait: Bound) -> Text {
   pauses = Nanos.of(policy.time_paused(policy.attempts)) else panic("the call's total fits")
   product = "{policy.attempts.with_commas()} attempts x {each}"
   if pauses == 0 { product } else { "{product} + {show(pauses)} paused" }
+}
+
+// The text gives the step's own wait, or else its cap, or else says that it has neither.
+pub spec fn is_wait_text(found: Analysis, at: Int, text: Str) -> Bool {
+  timing = found.timings.get(at) else return false
+  if timing.wait is :at_most(nanos) { return text == show(nanos) }
+  some(some(reach)) = found.reaches.get(at) else return false
+  if reach.ceiling is some(limit) {
+    text == show(limit.nanos) + " cap"
+  } else {
+    text == "unbounded"
+  }
+}
+
+spec fn has_route_with_no_limit(found: Analysis, at: Int) -> Bool {
+  any route: Route {
+    leads_to(found.system.steps, found.start, route, at)
+      and is_tightest(found.system.steps, route, none)
+  }
+}
+
+pub proof fn only_unlimited_can_hang(found: Analysis, at: Int) {
+  claim if found.timings.get(at) is some(timing) {
+    can_hang(found.system.steps, at) == (timing.wait is :unlimited)
+  }
+
+  if found.timings.get(at) is some(timing) and timing.wait is :at_most(nanos) {
+    longer = Span { nanos: nanos + 1 }
+    prove not can_take(found.system.steps, at, longer.nanos)
+  }
 }
