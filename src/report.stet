@@ -5,11 +5,25 @@ import ./analysis { Analysis }
 import ./blame { GiveUp }
 import ./cutoffs { Cutoff }
 import ./durations { show }
-import ./reach
-import ./wording { duration_phrase, limit_name, reason_at, step_name, wait_at }
+import ./reach { attempts_of, is_deepest, most_runs }
+import ./runs { can_hang }
+import ./wording {
+  duration_phrase, is_wait_text, limit_name, only_unlimited_can_hang, reason_at, step_name, wait_at,
+}
 
 pub fn render(found: Analysis) -> Text {
-  lines = [wait_headline(found)]
+  claim printable(wait_headline(found)).bytes.is_prefix_of(result.bytes)
+
+  report_lines(found).map(line => printable(line)).join("")
+}
+
+// The names come from the file, and mustn't be able to control a terminal.
+fn printable(line: Str) -> Text { printf.replace_control_chars(line) + "\n" }
+
+fn report_lines(found: Analysis) -> List<Text> {
+  claim ([wait_headline(found)] + request_headlines(found)).is_prefix_of(result)
+
+  [wait_headline(found)]
     + request_headlines(found)
     + section("The chain responsible", chain_table(found))
     + section(
@@ -19,9 +33,6 @@ pub fn render(found: Analysis) -> Text {
     + section("Retries that could be cut off", cutoff_lines(found))
     + section("Every level", level_table(found))
     + section("Good to know", notes(found))
-
-  // The names come from the file, and mustn't be able to control a terminal.
-  lines.map(line => printf.replace_control_chars(line) + "\n").join("")
 }
 
 // A section with nothing to say is left out.
@@ -37,6 +48,15 @@ fn table_lines(rows: [List<Text>], alignments: [unicode.Align]) -> List<Text> {
 }
 
 fn wait_headline(found: Analysis) -> Text {
+  spec service = found.system.steps[found.start].service
+  claim if can_hang(found.system.steps, found.start) {
+    result == "The wait for a request to {service} is unbounded."
+  } else {
+    found.timings[found.start].wait is :at_most(nanos)
+      and result == "A request to {service} can wait up to {show(nanos)}."
+  }
+
+  proof only_unlimited_can_hang(found, found.start)
   name = found.system.steps[found.start].service
   match found.timings[found.start].wait {
     :at_most(nanos) => "A request to {name} can wait up to {show(nanos)}."
@@ -45,23 +65,60 @@ fn wait_headline(found: Analysis) -> Text {
 }
 
 fn request_headlines(found: Analysis) -> List<Text> {
+  // Each of the deepest services that's called has a line with its count.
+  claim every at in 0..found.system.steps.size {
+    if at != found.start and is_deepest(found.system.steps, found.reaches, at) {
+      any line in result { gives_count(found, at, line) }
+    }
+  }
+
+  claim every line in result {
+    any at in 0..found.system.steps.size {
+      is_deepest(found.system.steps, found.reaches, at) and gives_count(found, at, line)
+    }
+  }
+
   deepest = reach.deepest_services(found.system, found.reaches).filter(at => at != found.start)
   rank = if deepest.size == 1 { "the deepest service" } else { "one of the deepest services" }
-  deepest.map(at => {
-    requests = found.reach_of(at).runs.with_noun("request")
-    "Up to {requests} could land on {found.system.steps[at].service}, {rank}."
-  })
+  deepest.map(at => request_headline(found, at, rank))
+}
+
+fn request_headline(found: Analysis, at: Size, rank: Str) -> Text {
+  claim gives_count(found, at, result)
+
+  requests = found.reach_of(at).runs.with_noun("request")
+  "Up to {requests} could land on {found.system.steps[at].service}, {rank}."
+}
+
+spec fn gives_count(found: Analysis, at: Int, line: Str) -> Bool {
+  step = found.system.steps.get(at) else return false
+  count = most_runs(found.system.steps, found.start, at)
+  noun = if count == 1 { " request" } else { " requests" }
+  start = "Up to ".bytes + decimal_with_commas(count) + noun.bytes + " could land on ".bytes
+  (start + step.service.bytes + ",".bytes).is_prefix_of(line.bytes)
 }
 
 fn chain_table(found: Analysis) -> List<Text> {
-  var rows: List<List<Text>> = [["line", "step", "wait", "why"]]
-  for at in blame.slowest_chain(found) {
+  rows: List<List<Text>> = [["line", "step", "wait", "why"]]
+  table_lines(rows + chain_rows(found), [:right, :left, :right])
+}
+
+fn chain_rows(found: Analysis) -> List<List<Text>> {
+  spec chain = blame.slowest_chain(found)
+  claim result.size == chain.size
+    and every index, at in chain { gives_wait(found, at, result[index]) }
+
+  blame.slowest_chain(found).map(at => {
     step = found.system.steps[at]
     name = if step.kind is :service(_) { step_name(step) } else { "  {step_name(step)}" }
-    rows.push(["{step.line}", name, wait_at(found, at), reason_at(found, at)])
-  }
+    ["{step.line}", name, wait_at(found, at), reason_at(found, at)]
+  })
+}
 
-  table_lines(rows, [:right, :left, :right])
+// The row has the step's line in its first cell, and that step's wait in its third.
+spec fn gives_wait(found: Analysis, at: Int, row: [Text]) -> Bool {
+  step = found.system.steps.get(at) else return false
+  row.size > 3 and row[0].bytes == signed_decimal(step.line) and is_wait_text(found, at, row[2])
 }
 
 fn give_up_line(found: Analysis, give_up: GiveUp) -> Text {
@@ -111,24 +168,34 @@ fn describe_cutoff(found: Analysis, cutoff: Cutoff) -> List<Text> {
 }
 
 fn level_table(found: Analysis) -> List<Text> {
-  var rows: List<List<Text>> = [["line", "step", "wait", "requests", "why"]]
-  for at in found.reached_steps() {
-    step = found.system.steps[at]
-    name = "  ".repeat(step.depth) + step_name(step)
-    rows.push([
-      "{step.line}",
-      name,
-      wait_at(found, at),
-      requests_at(found, at),
-      reason_at(found, at),
-    ])
+  rows: List<List<Text>> = [["line", "step", "wait", "requests", "why"]]
+  table_lines(rows + level_rows(found), [:right, :left, :right, :right])
+}
+
+fn level_rows(found: Analysis) -> List<List<Text>> {
+  spec reached = found.reached_steps()
+  claim result.size == reached.size and every index, at in reached {
+    gives_wait(found, at, result[index]) and is_count_text(found, at, result[index][3])
   }
 
-  table_lines(rows, [:right, :left, :right, :right])
+  found.reached_steps().map(at => {
+    step = found.system.steps[at]
+    name = "  ".repeat(step.depth) + step_name(step)
+    ["{step.line}", name, wait_at(found, at), requests_at(found, at), reason_at(found, at)]
+  })
+}
+
+spec fn is_count_text(found: Analysis, at: Int, text: Str) -> Bool {
+  step = found.system.steps.get(at) else return false
+  if step.kind is not :service(_) | :call(_, _) { return text == "" }
+  text.bytes
+    == decimal_with_commas(most_runs(found.system.steps, found.start, at) * attempts_of(step))
 }
 
 // The requests that a service gets, or that a call sends.
 fn requests_at(found: Analysis, at: Size) -> Text {
+  claim is_count_text(found, at, result)
+
   runs = found.reach_of(at).runs
   match found.system.steps[at].kind {
     :service(_) => runs.with_commas()
