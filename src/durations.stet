@@ -11,6 +11,15 @@ pub fn parse(text: Str) -> Nanos {
   // The sign is tested as well as the value, because Go rounds -0.5ns to zero.
   claim if text.starts_with("-") { fails }
 
+  // Any other duration is what Go says it is, and is only refused if it's negative.
+  claim if succeeds {
+    any GoTime.parse_duration(asked) returned nanos { asked == text and nanos == result }
+  }
+
+  claim every GoTime.parse_duration(_) returned nanos {
+    succeeds or nanos < 0 or text.starts_with("-")
+  }
+
   nanos = GoTime.parse_duration(text) catch e {
     fail BadDuration.unreadable(e.message.trim_prefix("time: "))
   }

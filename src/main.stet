@@ -31,6 +31,16 @@ fn decode(input: [u8]) -> Str {
 }
 
 fn calculate(input: [u8], start_name: Text?) -> Text {
+  // The report is about the system that was read, and the service that was asked for.
+  claim before report.render(found) {
+    (any topology.parse(_) returned system { system == found.system })
+      and (start_name is none or start_name == found.system.steps[found.start].service)
+  }
+
+  claim if succeeds {
+    any report.render(_) returned text { text == result }
+  }
+
   system = topology.parse(decode(input))
   start = if start_name is some(name) {
     system.find_service(name) else fail UnknownStart { name }
@@ -54,6 +64,8 @@ fn report_problem(file: cli.FileOrDash, input: [u8], problem: Problem) -> u8 {
 }
 
 fn print(text: [u8]) -> u8 {
+  claim if result == 0 { io.printed() == text }
+
   io.with_stdout(add => add(text)) catch e {
     return io.report(3, "timeout-budget: the output is incomplete: {e}")
   }
@@ -62,6 +74,11 @@ fn print(text: [u8]) -> u8 {
 }
 
 fn main() -> u8 {
+  // A report is printed whole if the exit code is 0, and a mistake gets no report at all.
+  claim every calculate(_, _) returned text { result != 0 or io.printed() == text.bytes }
+  claim if calculate failed _ { print never called and result != 0 }
+  claim never uses Stdout except [print, cli.read, cli.report]
+
   options = cli.read<Options>("timeout-budget") catch e { return cli.report(e) }
   file = options.file else return print(example_file)
   input = io.reader_or_stdin(file.path()).read_all() catch e {
