@@ -35,19 +35,60 @@ pub fn parse(text: Str) -> Topology {
     fail Problem { line: 1, message: "there's no service here. Start with \"service NAME\"" }
   }
 
+  link(entries)
+}
+
+// Joins each call to its service, and puts every step after its parts.
+fn link(entries: [Entry]) -> Topology {
+  // No line is lost, changed or given the wrong parts on the way.
+  claim if succeeds {
+    result.steps.size == entries.size and every entry in entries {
+      any step in result.steps { is_step_for(entries, entry, result.steps, step) }
+    }
+  }
+
   services = index_services(entries)
-  parts = entries.map(entry => parts_of(entry, services))
+  var parts = List<List<Int>>()
+  for at, entry in entries {
+    invariant parts.size == at
+    invariant every done in 0..at { are_parts_of(entries[done], services, parts[done]) }
+
+    parts.push(parts_of(entry, services))
+  }
+
   order = graph.Graph.of_lists(parts).reverse_toposort() catch cycle {
     fail circular_call(entries, cycle)
   }
 
   var positions = List.filled(entries.size, Size(0))
-  for position, at in order { positions[at] = position }
+  for position, at in order {
+    invariant positions.size == entries.size
+    invariant every done in order[..position] {
+      positions[done] < position and order[positions[done]] == done
+    }
 
-  Topology { steps: order.map(at => step_of(entries[at], parts[at].map(part => positions[part]))) }
+    positions[at] = position
+  }
+
+  prove every at in 0..entries.size { order.has(u32(at)) }
+  prove every at in 0..entries.size { positions[at] < order.size and order[positions[at]] == at }
+  steps = order.map(at => step_of(entries[at], parts[at].map(part => positions[part])))
+  prove every at, entry in entries {
+    steps[positions[at]].line == entry.statement.line
+      and steps[positions[at]].kind == entry.statement.kind
+  }
+
+  prove every at, entry in entries { is_step_for(entries, entry, steps, steps[positions[at]]) }
+  Topology { steps }
 }
 
 fn index_services(entries: [Entry]) -> Map<Text, Size> {
+  claim if succeeds {
+    every name, at in result {
+      at < entries.size and entries[at].statement.kind == :service(name)
+    }
+  }
+
   var services = Map<Text, Size>()
   for at, entry in entries {
     :service(name) = entry.statement.kind else continue
@@ -66,6 +107,8 @@ fn index_services(entries: [Entry]) -> Map<Text, Size> {
 
 // A service has to be declared, or a misspelled name would hide all that the real one calls.
 fn parts_of(entry: Entry, services: Map<Text, Size>) -> List<Int> {
+  claim if succeeds { are_parts_of(entry, services, result) }
+
   :call(name, _) = entry.statement.kind else return entry.children.map(child => Int(child))
   service = services.get(name) else fail Problem {
     line: entry.statement.line,
@@ -127,4 +170,28 @@ pub fn Topology.default_start(self) -> Size {
   order = @in_file_order()
   order.first_where(at => callers.has(@steps[at].service) and not called.has(@steps[at].service))
     else order[0]
+}
+
+spec fn are_parts_of(entry: Entry, services: Map<Text, Size>, parts: [Int]) -> Bool {
+  if entry.statement.kind is :call(name, _) {
+    services.get(name) is some(service) and parts.size == 1 and parts[0] == service
+  } else {
+    parts.size == entry.children.size
+      and every index, child in entry.children { parts[index] == child }
+  }
+}
+
+spec fn is_step_for(entries: [Entry], entry: Entry, steps: [Step], step: Step) -> Bool {
+  step.line == entry.statement.line
+    and step.kind == entry.statement.kind
+    and step.deadline == entry.statement.deadline
+    and step.service == entry.service
+    and (every part in step.parts { part < steps.size })
+    and if step.kind is :call(name, _) {
+      steps[step.parts[0]].kind == :service(name)
+    } else {
+      step.parts.size == entry.children.size and every index, child in entry.children {
+        child < entries.size and steps[step.parts[index]].line == entries[child].statement.line
+      }
+    }
 }
