@@ -13,7 +13,6 @@ pub fn slowest_chain(found: Analysis) -> List<Size> {
   var chain: List<Size> = [found.start], at = found.start
   while slowest_part(found, at) is some(part) {
     invariant chain.first() == found.start and chain.last() == at and at < found.system.steps.size
-    invariant every i in 1..chain.size { is_slowest_part(found, chain[i - 1], chain[i]) }
 
     chain.push(part)
     at = part

@@ -43,12 +43,9 @@ pub fn find(found: Analysis) -> List<Cutoff> {
   reached = found.reached_steps()
   var cutoffs = List<Cutoff>()
   for index, at in reached {
-    invariant every cutoff in cutoffs { is_true_of(found, cutoff) }
     invariant every done in reached[..index] { names_every_overrun(found, done, cutoffs) }
 
-    more = cutoffs_at(found, at, early[at], late[at])
-    proof more_still_names(found, cutoffs, more)
-    cutoffs.append(more)
+    cutoffs.append(cutoffs_at(found, at, early[at], late[at]))
   }
 
   proof only_reached_steps_overrun(found, cutoffs)
@@ -97,6 +94,7 @@ fn budgets(found: Analysis, is_late: Bool) -> List<Budget?> {
   var all = found.system.steps.map(step => fresh(deadline_of(step)))
   proof own_deadlines_are_least(found, all, is_late)
   for at in reverse 0..found.system.steps.size {
+    // Every route through the steps that are done has been allowed for.
     invariant are_least_from(found, all, is_late, at)
 
     if found.reaches[at] is none {

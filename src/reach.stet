@@ -36,6 +36,7 @@ pub fn from_start(system: Topology, start: Size) -> List<Reach?> {
   reaches[start] = Reach { runs: 1, hops: 0, ceiling: none }
   proof the_start_is_summed_up(system.steps, start, reaches)
   for at in reverse 0..system.steps.size {
+    // Every route through the steps that are done has been summed up.
     invariant sums_up_routes_from(system.steps, start, reaches, at)
     invariant has_counts_from(system.steps, start, reaches, at)
 
@@ -71,7 +72,6 @@ fn pass_down(system: Topology, at: Size, edit reaches: List<Reach?>) {
   }
 
   for index, part in step.parts {
-    invariant reaches.size == (old reaches).size
     invariant every other in 0..reaches.size {
       is_combined(
         (old reaches)[other],

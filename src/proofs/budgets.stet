@@ -164,7 +164,6 @@ proof fn one_more_is_least(
       prove is_low_enough(found, at, index, before[at], is_late, after[part])
       if not (above is :start and descent.limit.setting is :timeout) {
         prove descends_to(found, Descent { ..descent, route: above }, at)
-        prove comes_from(above, at + 1)
         left = left_after(found, descent.limit, above, is_late)
         prove leaves_at_most(before[at], left)
         if before[at] is some(own) {

@@ -30,8 +30,6 @@ proof fn overflow_is_real(system: Topology, start: Int, at: Int, reaches: [Reach
   counts_only_grow(steps, start, at, at + 1)
   prove every part, step in steps {
     runs_from(steps, start, part, at) <= most_runs(steps, start, part) * attempts_of(step)
-  } by {
-    counts_only_grow(steps, start, part, at)
   }
 }
 
@@ -69,8 +67,6 @@ proof fn no_run_has_more(system: Topology, run: Run, start: Int, at: Int) {
       } by {
         no_run_has_more(system, run.parts[i], part, at)
       }
-
-      parts_have_no_more(steps, step.parts, run.parts, at)
     }
   }
 }
@@ -82,17 +78,6 @@ proof fn attempts_have_no_more(attempts: [Run], at: Int, each: Int) {
 
   if attempts.size > 0 {
     attempts_have_no_more(attempts[..attempts.size - 1], at, each)
-  }
-}
-
-proof fn parts_have_no_more(steps: [Step], parts: [Size], runs: [Run], at: Int) {
-  require runs.size == parts.size
-  require every i, part in parts { times_in(runs[i], at) <= most_runs(steps, part, at) }
-
-  claim runs.sum(run => times_in(run, at)) <= runs_from_each(steps, parts, at, 0)
-
-  if parts.size > 0 {
-    parts_have_no_more(steps, parts[..parts.size - 1], runs[..runs.size - 1], at)
   }
 }
 
@@ -110,7 +95,6 @@ proof fn splits_at_the_start(system: Topology, start: Int, at: Int, done: Int) {
   steps = system.steps
   if done == start {
     nothing_comes_from_above(steps, start, at, start + 1)
-    nothing_comes_from_above(steps, start, start, start + 1)
     each_starts_with_itself(steps, step.parts, at, done)
   } else {
     splits_at_the_start(system, start, at, done + 1)

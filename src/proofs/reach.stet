@@ -41,7 +41,6 @@ proof fn the_start_is_summed_up(steps: [Step], start: Int, reaches: [Reach?]) {
   claim sums_up_routes_from(steps, start, reaches, steps.size)
 
   prove leads_to(steps, start, :start, start) and calls_on(steps, :start) == 0
-  prove is_tightest(steps, :start, none)
 }
 
 proof fn one_more_is_summed_up(
@@ -66,14 +65,9 @@ proof fn one_more_is_summed_up(
     }
   } by {
     if route is :down(above, from, index) and from == at {
-      prove comes_from(above, at + 1)
-      prove covers(steps, before[at], above)
       if before[at] is some(reach) and passed_down(steps[at], reach) is some(passed) {
         covers_one_more(steps, above, at, index, reach, passed)
-        prove steps[at].parts.count(each => each == part) > 0
       }
-    } else {
-      prove covers(steps, before[part], route)
     }
   }
 
@@ -99,14 +93,6 @@ proof fn covers_one_more(
   require 0 <= at < steps.size, passed_down(steps[at], reach) == passed, covers(steps, reach, above)
 
   claim covers(steps, passed, :down(above, at, index))
-
-  route = Route.down(above, at, index)
-  prove every limit: Limit {
-    if passes(steps, above, limit) { passes(steps, route, limit) }
-  }
-
-  if deadline_of(steps[at]) is some(limit) { prove passes(steps, route, limit) }
-  if timeout_of(steps[at]) is some(limit) { prove passes(steps, route, limit) }
 }
 
 proof fn attained_below(

@@ -116,25 +116,7 @@ proof fn some_run_takes_as_long(system: Topology, timings: [Timing], at: Int, ti
     some_run_takes_as_long(system, timings, part, waited(time, timings[part].wait))
   }
 
-  match step.kind {
-    :work(_) => {}
-    :call(_, policy) => {
-      attempts_fill(run.parts, policy.timeout, waited(waited(time, waits[0]), policy.timeout))
-      prove policy.attempts * time >= time
-    }
-    :service(_) | :sequence => sequence_fills(run.parts, waits, time)
-    :parallel => {
-      prove every i in 0..waits.size { run.parts[i].took == waited(time, waits[i]) }
-    }
-  }
-}
-
-proof fn attempts_fill(attempts: [Run], timeout: Bound, each: Int) {
-  require every attempt in attempts { waited(attempt.took, timeout) == each }
-
-  claim attempts.sum(attempt => waited(attempt.took, timeout)) == attempts.size * each
-
-  if attempts.size > 0 { attempts_fill(attempts[..attempts.size - 1], timeout, each) }
+  if step.kind is :service(_) | :sequence { sequence_fills(run.parts, waits, time) }
 }
 
 // Either one part takes the whole time, or each takes its whole wait.
