@@ -64,7 +64,7 @@ fn report_problem(file: cli.FileOrDash, input: [u8], problem: Problem) -> u8 {
 }
 
 fn print(text: [u8]) -> u8 {
-  claim if result == 0 { io.printed() == text }
+  claim if result == 0 { io.printed() == text } else { io.with_stdout failed _ }
 
   io.with_stdout(add => add(text)) catch e {
     return io.report(3, "timeout-budget: the output is incomplete: {e}")
@@ -74,6 +74,12 @@ fn print(text: [u8]) -> u8 {
 }
 
 fn main() -> u8 {
+  // Once the file is read, all of it goes to `calculate`.
+  claim after io.Reader.read_all(_, _) returned _ { calculate called }
+  claim before calculate(given, _) {
+    any io.Reader.read_all(_, _) returned contents { given == contents }
+  }
+
   // A report is printed whole if the exit code is 0, and a mistake gets no report at all.
   claim every calculate(_, _) returned text { result != 0 or io.printed() == text.bytes }
   claim if calculate failed _ { print never called and result != 0 }
