@@ -19,6 +19,7 @@ pub fn check_report(plan: Plan, report: Str) {
   played.check_table(section(lines, "THE CHAIN RESPONSIBLE"), played.chain(), has_requests: false)
   played.check_table(section(lines, "EVERY LEVEL"), reached, has_requests: true)
   played.check_cutoffs(section(lines, "RETRIES THAT COULD BE CUT OFF"))
+  expect section(lines, "GOOD TO KNOW").filter(line => line.starts_with("line ")) == played.notes()
 }
 
 fn paragraph(lines: [Text]) -> List<Text> { lines[..lines.find("") else lines.size] }
@@ -124,6 +125,10 @@ fn Played.check_reason(self, line: Int, reason: Str) {
   expect reason.contains("may hang") == (needed == forever)
   expect reason.ends_with("cut short by its deadline") == (@took(line) < needed)
 
+  if reason.contains(" steps") and needed < forever {
+    expect reason.contains(" of its {@plan.step(line).parts.size} steps")
+  }
+
   (sum, total) = reason.trim_suffix(", cut short by its deadline").cut_text(" = ")
   if total is some(text) { expect parse(text) == needed }
   if sum[0].is_digit() {
@@ -191,4 +196,21 @@ fn tightest_limits(visits: [Visit]) -> List<Text> {
   } else {
     "since {name} can leave {show(left)} for a call that {could_take(visits[0].needed)}."
   })
+}
+
+fn Played.notes(self) -> List<Text> {
+  var notes = List<Text>()
+  for line, step in @plan.steps {
+    if @visits.has(line) {
+      if step.has_zero_limit {
+        notes.push("line {line}: a timeout or deadline of 0 is read as no limit.")
+      }
+    } else if step.action is :service {
+      notes.push(
+        "line {line}: this request never gets to {step.service}. To start there, use --from."
+      )
+    }
+  }
+
+  notes
 }

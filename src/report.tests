@@ -40,6 +40,12 @@ test "a step is unbounded just when the model could wait for it forever" (seed: 
   expect render(found).contains("EVERY LEVEL")
 }
 
+test "a sum of more than five steps is counted, and not spelled out" {
+  five = "service a" + "\n work 1s".repeat(5)
+  expect lines_for(five).has("1 service a 5s 1 1s + 1s + 1s + 1s + 1s")
+  expect lines_for(five + "\n work 1s").has("1 service a 6s 1 the sum of its 6 steps")
+}
+
 test "each of the deepest services has a headline" {
   lines = lines_for("service a\n call b retries 1\n call c\nservice b\nservice c")
   expect lines[1..3] == [

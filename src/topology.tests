@@ -69,3 +69,15 @@ test "every step, retry and pause is read as it was planned, and in its place" (
     expect step.parts.map(part => system.steps[part].line) == planned.parts
   }
 }
+
+test "a request starts at the first service in a plan that calls and isn't called" (seed: u64) {
+  plan = plans.random_plan(seed)
+  steps = plan.steps.values()
+  start = steps.first_where(first => {
+    steps.any(step => step.service == first.service and step.action is :call(_))
+      and not steps.any(step => step.action == :call(first.service))
+  }) else steps[0]
+
+  system = parse(plan.text())
+  expect system.steps[system.default_start()].line == plan.line_of(start.service)
+}
