@@ -85,11 +85,28 @@ A table of every level follows, with each step's wait and requests. A wait there
 A bad or negative duration, a circular call or a total that overflows prints `FILE:LINE:` and what's wrong, and no report. The exit code is 0 for a report (even an unbounded one), 1 for a mistake in the file, 2 for a wrong option or an unreadable file, and 3 if the report couldn't be written.
 
 ## What's proved, and what's tested
-Proved, for the steps as they were read from the file:
-- **No wait that's worked out is too short.** However early or late each attempt ends, a step finishes within its wait. So a step that can hang never gets a number as its own wait. [src/runs.stet](src/runs.stet) says what a system can do.
-- **Each wait is exact:** the sum of a sequence, the slowest of parallel steps, or a call's attempts and pauses, cut to any deadline. No total of waits wraps or is clamped.
-- Given the time that's left for a call and how long an attempt takes, the attempts that can overrun it are found exactly.
+The proofs begin with the lines as they were read and nested, and end with the report's figures, before they're laid out. [src/runs.stet](src/runs.stet) says what a system can do, and [src/routes.stet](src/routes.stet) what's above a step. The proofs are about calculations that finish, so they don't rule out a crash.
 
-Only tested, against a model that plays out random systems attempt by attempt: the request counts, caps and the word "unbounded", and the time that's left for each call.
+### Proved
+- **No step is lost in linking.** Each line becomes a step with the same settings and the same steps under it, and each call leads to the service that it names.
+- **No wait is too short or too long.** However its attempts go, a step finishes within its wait, and it can really take that long. The wait is the exact sum of a sequence, the slowest of parallel steps, or a call's attempts and pauses, cut to any deadline.
+- **A wait is called unbounded** exactly when the step can hang and some path to it has no limit. A cap is the shortest limit on the most patient path.
+- **No more requests can land on a service than its count.** The count is exact: attempts multiply along a path, and paths add up. The deepest services are those with the most calls on a path to them.
+- **An overflow is real.** A wait or a count that doesn't fit is refused, with the line of a total that doesn't fit, and the calculation refuses nothing else.
+- **Every retry that a limit could cut off is found.** The time that's left for its call is the least on any path, and the attempts that are found are just those that overrun it. A retry is only put down to a caller's retry if it's safe without one.
+- **The chain** runs from the start to a step with nothing under it, by the slowest step at each level. **The callers who give up** are exactly those on the request's way whose limit is shorter than what it covers.
+- **The report has those figures.** Its first line gives the wait for the request, and a headline gives each deepest service's count. Each step in the chain, and each step that the request gets to, has a row with its line and its wait, and in the table of every level, its requests.
+- **Once a file is read,** an exit code of 0 means that the whole report was printed, and a mistake means that none of it was.
 
-Only tested, by examples: Go's parser and the code that calls it, reading the file and refusing its negative values, finding circular calls, the line that an error names, the chain, who gives up first, and the wording and printing of the report. A script runs the built program on 100,000 services.
+### Checked on every run
+Each step comes after all that it waits for, so a circular call can't be calculated even if the search for one missed it.
+
+### Only tested
+On random systems, which are planned first and then written out in varied spellings, so that the tests don't rely on the program's reader:
+- Reading and nesting the lines, and choosing where the request starts. Each step, retry and pause is compared with its plan.
+- Refusing a bad or negative duration, an unknown service or a circular call, and the line that's named. These are planted at each step in turn.
+- The text that's printed: the layout of the headlines and tables, the "why" column, the sentences on who gives up and on retries, and the notes. They're compared with a model that plays out the plan attempt by attempt.
+
+Writing a duration as text, such as `12.75s`, is tested by having Go read it back. The proofs about the report take it as given.
+
+Examples test Go's parser and the code that calls it, the other mistakes in a file, the wording of errors, and the exit codes. A script runs the built program on 100,000 services.
