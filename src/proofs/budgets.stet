@@ -165,7 +165,6 @@ proof fn one_more_is_least(
       if not (above is :start and descent.limit.setting is :timeout) {
         prove descends_to(found, Descent { ..descent, route: above }, at)
         left = left_after(found, descent.limit, above, is_late)
-        prove leaves_at_most(before[at], left)
         if before[at] is some(own) {
           less_leaves_less(found, at, index, time_in(own), left, is_late)
         }
