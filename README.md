@@ -95,7 +95,7 @@ The proofs begin with the lines as they were read and nested, and end with the r
 - **An overflow is real.** A wait or a count that doesn't fit is refused, with the line of a total that doesn't fit, and the calculation refuses nothing else.
 - **Every retry that a limit could cut off is found.** The time that's left for its call is the least on any path, and the attempts that are found are just those that overrun it. A retry is only put down to a caller's retry if it's safe without one.
 - **The chain** runs from the start to a step with nothing under it, by the slowest step at each level. **The callers who give up** are exactly those on the request's way whose limit is shorter than what it covers.
-- **The report has those figures.** Its first line gives the wait for the request, and a headline gives each deepest service's count. Each step in the chain, and each step that the request gets to, has a row with its line and its wait, and in the table of every level, its requests.
+- **The report's figures are those that were worked out.** Its first line gives the wait for the request. A headline is made with the count of each deepest service that's called. A row is made for each step in the chain and each step that the request gets to, with its line and its wait, and for the table of every level, its requests. Putting those headlines and rows together is only tested.
 - **Once a file is read,** an exit code of 0 means that the whole report was printed, and a mistake means that none of it was.
 
 ### Checked on every run
