@@ -49,3 +49,8 @@ test "a step can't hide behind a comment and a lone carriage return" {
     .starts_with("2: there's a carriage return inside this line")
   expect refusal("service a # x\r\r\n work 1s\r") == "accepted"
 }
+
+test "a service that's written as a step of another is refused" {
+  expect refusal("service api\n  work 1s\n  service db\n    work 30s")
+    .starts_with("3: this service is indented under")
+}
