@@ -1,3 +1,5 @@
+import ./plans
+
 fn refusal(text: Str) -> Text {
   _ = parse(text) catch problem { return "{problem.line}: {problem.message}" }
   "accepted"
@@ -53,4 +55,45 @@ test "a step can't hide behind a comment and a lone carriage return" {
 test "a service that's written as a step of another is refused" {
   expect refusal("service api\n  work 1s\n  service db\n    work 30s")
     .starts_with("3: this service is indented under")
+}
+
+// How far in the line's text starts, in an editor with tabs of this width.
+fn column_of(line: Str, tab_width: Int) -> Int {
+  var column = 0
+  for byte in line.bytes {
+    match byte {
+      ' ' => column += 1
+      '\t' => column += tab_width - column % tab_width
+      else => break
+    }
+  }
+
+  column
+}
+
+// Each line belongs to the nearest one above it that starts further left, and to no other.
+fn check_nesting(lines: [Text], entries: [Entry], tab_width: Int) {
+  columns = entries.map(entry => column_of(lines[entry.statement.line - 1], tab_width))
+  for at, column in columns {
+    expect entries.find_where(entry => entry.children.has(at))
+      == columns[..at].find_last_where(above => above < column)
+  }
+}
+
+test "however a line is indented, it's nested as it looks, or it's refused" (seed: u64) {
+  plan = plans.random_plan(seed)
+  for line in plan.steps.keys() {
+    for indent in ["", " ", "  ", "     ", "\t", " \t", "\t\t "] {
+      var lines = copy plan.lines
+      lines[line - 1] = indent + plan.lines[line - 1].trim_start()
+      entries = parse(lines.join("\n")) catch _ { continue }
+      for tab_width in [2, 4, 8] { check_nesting(lines, entries, tab_width) }
+    }
+  }
+}
+
+test "a file can be indented as a whole" (seed: u64) {
+  plan = plans.random_plan(seed)
+  margin = each("    ", "\t")
+  expect parse(plan.lines.map(line => margin + line).join("\n")) == parse(plan.text())
 }
