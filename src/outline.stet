@@ -20,6 +20,10 @@ pub fn parse(text: Str) -> List<Entry> {
     parsed = statement.parse(index + 1, line) else continue
     indent = line[..line.size - line.trim_start().size]
     if parsed.kind is :service(name) {
+      if open.first() is some(above) {
+        check_is_not_under(entries[above.at], above.indent, indent, parsed.line)
+      }
+
       open.clear()
       entries.push(Entry { statement: parsed, service: name, depth: 0 })
     } else {
@@ -44,6 +48,17 @@ fn check_is_one_line(text: Str, line: Int) {
     fail Problem {
       line,
       message: "there's a carriage return inside this line. Save the file with LF or CR LF endings",
+    }
+  }
+}
+
+// An indented service was most likely meant as a call, and the wait would be too short without it.
+fn check_is_not_under(above: Entry, above_indent: Str, indent: Str, line: Int) {
+  if not above_indent.starts_with(indent) {
+    fail Problem {
+      line,
+      message: "this service is indented under {above.service}. To wait for it there, use "
+        + "\"call\". Otherwise line it up with line {above.statement.line}",
     }
   }
 }
