@@ -52,6 +52,11 @@ test "a step can't hide behind a comment and a lone carriage return" {
   expect refusal("service a # x\r\r\n work 1s\r") == "accepted"
 }
 
+test "a step can't hide behind a comment and a line break from a word processor" {
+  line_break = each("\u{2028}", "\u{b}")
+  expect refusal("service a\n work 1s # x{line_break} work 5s").starts_with("2: there's a")
+}
+
 test "a service that's written as a step of another is refused" {
   expect refusal("service api\n  work 1s\n  service db\n    work 30s")
     .starts_with("3: this service is indented under")
