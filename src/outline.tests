@@ -1,3 +1,4 @@
+import unicode
 import ./plans
 
 fn refusal(text: Str) -> Text {
@@ -55,6 +56,20 @@ test "a step can't hide behind a comment and a lone carriage return" {
 test "a step can't hide behind a comment and a line break from a word processor" {
   line_break = each("\u{2028}", "\u{b}")
   expect refusal("service a\n work 1s # x{line_break} work 5s").starts_with("2: there's a")
+}
+
+// Unicode's white space either moves along the line, or starts a new one. The last is U+3000.
+test "a comment can hold any character but one that starts a new line" {
+  for code in 0..=0x3000 {
+    char = Char.of(u32(code)) else panic("the surrogates come later")
+    if char == '\n' { continue }
+    answer = refusal("service a\n sequence # x{char} work unknown\n  work unknown")
+    if char.is_space() and char != '\t' and unicode.category(char) is not :space_separator {
+      expect answer.starts_with("2: there's a")
+    } else {
+      expect answer == "accepted"
+    }
+  }
 }
 
 test "a service that's written as a step of another is refused" {
