@@ -41,13 +41,29 @@ pub fn parse(text: Str) -> List<Entry> {
   entries
 }
 
-// Many editors show a carriage return as a line break. After a comment, what looks like the next
-// step would be dropped with it, and the wait would be too short.
+// An editor may show each of these as a line break.
+table line_break_name(char: Char) -> Str? {
+  '\r'       => "carriage return"
+  '\u{b}'    => "vertical tab"
+  '\u{c}'    => "form feed"
+  '\u{85}'   => "next-line character (U+0085)"
+  '\u{2028}' => "line separator (U+2028)"
+  '\u{2029}' => "paragraph separator (U+2029)"
+  else       => none
+}
+
+// After a comment, what looks like the next step would be dropped with it, and the wait would be
+// too short.
 fn check_is_one_line(text: Str, line: Int) {
-  if text.trim().has('\r') {
-    fail Problem {
-      line,
-      message: "there's a carriage return inside this line. Save the file with LF or CR LF endings",
+  var line_break: Str? = none
+  for char in text.chars {
+    if char.is_space() {
+      line_break = line_break else line_break_name(char)
+    } else if line_break is some(name) {
+      fail Problem {
+        line,
+        message: "there's a {name} inside this line. Save the file with LF or CR LF endings",
+      }
     }
   }
 }
