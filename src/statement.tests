@@ -72,6 +72,10 @@ test "a line that could be misread is refused" {
   }
 }
 
+test "a # inside quotes doesn't hide the settings after it" {
+  expect refusal(`call "replica #2" timeout 5s retries 3`).ends_with(`and not "#2"`)
+}
+
 test "any line is read or refused, without a panic" (text: Text) {
   _ = refusal(each("", "call db ", "call db retries 1 pause ") + text)
 }
