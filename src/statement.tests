@@ -76,6 +76,33 @@ test "a # inside quotes doesn't hide the settings after it" {
   expect refusal(`call "replica #2" timeout 5s retries 3`).ends_with(`and not "#2"`)
 }
 
+// Every text of up to four characters that could upset the splitting of a line.
+fn awkward_texts() -> List<Text> {
+  var texts: List<Text> = [""]
+  for _ in 0..4 {
+    texts = [""] + texts.flat_map(text => "a #=,:'\"".char_list().map(char => "{text}{char}"))
+  }
+
+  texts
+}
+
+test "no name or value hides the settings after it" {
+  quote = each("", "'", "\"")
+  for text in awkward_texts() {
+    // The value would end at its closing quote, or at a space if it has no quotes.
+    if text.contains(if quote == "" { " " } else { quote }) { continue }
+    for start in ["call {quote}db", "call db timeout={quote}1s", "call db pause 1s,{quote}2s"] {
+      statement = parse(1, "{start}{text}{quote} retries 3") catch _ { continue }
+      expect statement?.kind is some(:call(_, policy)) and policy.attempts == 4
+    }
+  }
+}
+
+test "a comment changes nothing, whatever is in it" {
+  line = each("", "call bob's", "call db#2", `call "#2"`, `call 'db' retries=2 pause="1s, 2s"`)
+  for text in awkward_texts() { expect parse(1, "{line} #{text}") == parse(1, line) }
+}
+
 test "any line is read or refused, without a panic" (text: Text) {
   _ = refusal(each("", "call db ", "call db retries 1 pause ") + text)
 }
