@@ -49,7 +49,7 @@ service postgres                # with no steps, it may hang
 | `pause 100ms, 400ms` | a call | The pause before each retry in turn. The last one repeats. With jitter, write the longest. |
 | `deadline 10s` | any line | The limit for the whole step, with all its retries and pauses. |
 
-Durations are read by Go's `time.ParseDuration`. You can paste `timeout: 2s` or `timeout="2s"` as it is.
+Durations are read by Go's `time.ParseDuration`. You can paste `timeout: 2s` or `timeout="2s"` as it is. A name is one word, even in quotes. A `#` starts a comment if it begins the line or follows a space, and isn't inside quotes.
 
 ## The report
 ```text

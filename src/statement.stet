@@ -80,8 +80,7 @@ fn read_setting(edit statement: Statement, edit words: Words, setting: Setting) 
 // A comma is a word of its own, except between digits, where "0,5s" mustn't become two pauses.
 fn split_words(text: Str) -> Deque<Text> {
   var words = Deque<Text>()
-  for chunk in text.replace("=", " ").words() {
-    if chunk.starts_with("#") { break }
+  for chunk in without_comment(text).replace("=", " ").words() {
     var start = 0
     for at, byte in chunk.bytes {
       if byte == ',' and not is_between_digits(chunk, at) {
@@ -95,6 +94,27 @@ fn split_words(text: Str) -> Deque<Text> {
   }
 
   words
+}
+
+const separators = ascii_set(" \t=,")
+
+// A comment starts at a `#` that's outside quotes, and first on its line or after a space. A quote
+// only opens at the start of a word, so that a name can have an apostrophe.
+fn without_comment(text: Str) -> Str {
+  var open_quote: u8? = none, previous: u8 = ' '
+  for at, byte in text.bytes {
+    if open_quote is some(quote) {
+      if byte == quote { open_quote = none }
+    } else if byte == '#' and previous.is_space() {
+      return text[..at]
+    } else if quotes.has(byte) and separators.has(previous) {
+      open_quote = byte
+    }
+
+    previous = byte
+  }
+
+  text
 }
 
 fn is_between_digits(text: Str, at: Size) -> Bool {
