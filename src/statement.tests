@@ -21,6 +21,10 @@ test "each kind of line is read" {
     == Statement { line: 3, kind: :parallel, deadline: :at_most(2 * ms) }
 }
 
+test "a name can have both quotes and a colon" {
+  expect kind_of(`service "api":`) == :service("api")
+}
+
 test "settings can be pasted from several kinds of configuration" {
   text = each(
     "call db:5432 timeout 2ms retries 2 pause 1ms, 3ms",
