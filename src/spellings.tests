@@ -30,8 +30,8 @@ pub fn one_of(choices: [Str], edit rng: Rng) -> Text { choices[rng.below(choices
 fn opening(step: Planned, edit rng: Rng) -> Text {
   colon = one_of(["", "", ":"], edit rng)
   match step.action {
-    :service => "service {quoted(step.service, edit rng)}"
-    :call(name) => "call {name}{colon}"
+    :service => "service {quoted(step.service, edit rng)}{colon}"
+    :call(name) => "call {quoted(name, edit rng)}{colon}"
     :work(time) => if time == forever { "work unknown" } else { "work {duration(time, edit rng)}" }
     :sequence => "sequence{colon}"
     :parallel => "parallel{colon}"
@@ -63,7 +63,7 @@ fn add_retries(edit settings: List<Text>, step: Planned, edit rng: Rng) {
 }
 
 fn setting(name: Str, value: Str, edit rng: Rng) -> Text {
-  name + one_of([" ", " ", ": ", "=", " = "], edit rng) + value
+  quoted(name, edit rng) + one_of([" ", " ", ": ", "=", " = "], edit rng) + value
 }
 
 fn duration(nanos: Int, edit rng: Rng) -> Text {
