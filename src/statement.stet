@@ -123,7 +123,11 @@ fn is_between_digits(text: Str, at: Size) -> Bool {
 
 const quotes = ascii_set("\"'")
 
-fn unquoted(word: Str) -> Str { word.trim_chars(quotes) }
+// A colon may follow the closing quote.
+fn unquoted(word: Str) -> Text {
+  before_colon = word.strip_suffix(":") else return word.trim_chars(quotes)
+  before_colon.trim_chars(quotes) + ":"
+}
 
 // The words of a line that haven't been read yet.
 type Words { line: Int, rest: Deque<Text> }
