@@ -76,6 +76,11 @@ test "a line that could be misread is refused" {
   }
 }
 
+test "no-break spaces don't turn a deadline into part of a name" {
+  expect refusal("service api\u{a0}deadline\u{a0}5s")
+    .starts_with("there's an unusual space (U+00A0)")
+}
+
 test "a # inside quotes doesn't hide the settings after it" {
   expect refusal(`call "replica #2" timeout 5s retries 3`).ends_with(`and not "#2"`)
 }
