@@ -81,6 +81,24 @@ test "no-break spaces don't turn a deadline into part of a name" {
     .starts_with("there's an unusual space (U+00A0)")
 }
 
+test "with any kind of space in any of its gaps, a line means the same or is refused" {
+  plain = each("service api deadline 5s", "call db retries 3", "call db # note")
+  words = plain.words().list()
+  for code in 0..=0x3000 {
+    space = Char.of(u32(code)) else panic("the surrogates come later")
+    if not space.is_space() { continue }
+    for gaps in 0..2.pow(words.size) {
+      var text = ""
+      for at, word in words {
+        text.add("{if (gaps >> at) % 2 == 1 { space } else { ' ' }}{word}")
+      }
+
+      statement = parse(1, text) catch _ { continue }
+      expect statement == parse(1, plain)
+    }
+  }
+}
+
 test "a # inside quotes doesn't hide the settings after it" {
   expect refusal(`call "replica #2" timeout 5s retries 3`).ends_with(`and not "#2"`)
 }
