@@ -24,6 +24,7 @@ SPEC.md leaves these open. Each is decided for now in the way that's given.
 - A wait overflows above Go's largest duration, about 292 years, even if a deadline would cut it short. A request count overflows above 2^63 - 1.
 - Any duration with a minus sign is refused, even `-0`.
 - Lines end with LF or CR LF. Anything else that an editor may show as a line break, such as a lone carriage return or U+2028, is refused if there's text after it on its line.
+- Outside a comment, a no-break space or any other unusual space is refused.
 - A `service` line that's indented under another is refused, since it was most likely meant as a `call`. The whole file may be indented.
 - A `pause` with no `retries` or `attempts` is refused. Listed pauses that no retry uses are ignored.
 - There's no way to write "retry forever". A large number under a `deadline` gives the right wait, but every one of those retries counts as a request.

@@ -17,6 +17,7 @@ type Setting = timeout | retries | attempts | pause | deadline
 // Returns none for a line that's blank or a comment.
 pub fn parse(line: Int, text: Str) -> Statement? {
   var words = Words { line, rest: split_words(text) }
+  words.check_spaces()
   keyword = try words.rest.pop_front()
   kind: Kind = match keyword.trim_suffix(":") {
     "service" => :service(words.name_after("service"))
@@ -133,6 +134,15 @@ fn unquoted(word: Str) -> Text {
 type Words { line: Int, rest: Deque<Text> }
 
 fn Words.problem(self, take message: Text) -> Problem { Problem { line: @line, message } }
+
+// Text that's pasted from a web page can have no-break spaces, which make several words into one.
+fn Words.check_spaces(self) {
+  for word in @rest {
+    space = word.chars.first_where(char => char.is_space()) else continue
+    code = Int(space).hex(4).upper_ascii()
+    fail @problem("there's an unusual space (U+{code}) in this line. Retype it as a plain one")
+  }
+}
 
 fn Words.value_after(edit self, keyword: Str, expected: Str) -> Text {
   if @rest.pop_front() is some(word) and word != "," { return word }
