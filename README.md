@@ -96,6 +96,7 @@ The proofs begin with the lines as they were read and nested, and end with the r
 - **Every retry that a limit could cut off is found.** The time that's left for its call is the least on any path, and the attempts that are found are just those that overrun it. A retry is only put down to a caller's retry if it's safe without one.
 - **The chain** runs from the start to a step with nothing under it, by the slowest step at each level. **The callers who give up** are exactly those on the request's way whose limit is shorter than what it covers.
 - **The report's figures are those that were worked out.** Its first line gives the wait for the request. A headline is made with the count of each deepest service that's called. A row is made for each step in the chain and each step that the request gets to, with its line and its wait, and for the table of every level, its requests. Putting those headlines and rows together is only tested.
+- **The report is about what you asked for.** The whole file goes to the reader, and every line that's read is linked. With `--from`, the request starts at that service, and not at a step inside it.
 - **Once a file is read,** an exit code of 0 means that the whole report was printed, and a mistake means that none of it was.
 
 ### Checked on every run
@@ -103,10 +104,12 @@ Each step comes after all that it waits for, so a circular call can't be calcula
 
 ### Only tested
 On random systems, which are planned first and then written out in varied spellings, so that the tests don't rely on the program's reader:
-- Reading and nesting the lines, and choosing where the request starts. Each step, retry and pause is compared with its plan.
+- Reading and nesting the lines, and choosing where the request starts without `--from`. Each step, retry and pause is compared with its plan. A line whose indentation is changed has to be nested as it looks, or be refused.
 - Refusing a bad or negative duration, an unknown service or a circular call, and the line that's named. These are planted at each step in turn.
 - The text that's printed: the layout of the headlines and tables, the "why" column, the sentences on who gives up and on retries, and the notes. They're compared with a model that plays out the plan attempt by attempt.
 
-Writing a duration as text, such as `12.75s`, is tested by having Go read it back. The proofs about the report take it as given.
+Writing a duration as text, such as `12.75s`, is tested by having Go read it back. The proofs about the report take it as given, along with the function that replaces control characters in each line.
+
+Every kind of white space is tried inside a line, and so is every short run of quotes and punctuation. None may hide a step or a setting.
 
 Examples test Go's parser and the code that calls it, the other mistakes in a file, the wording of errors, and the exit codes. A script runs the built program on 100,000 services.

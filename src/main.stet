@@ -31,10 +31,16 @@ fn decode(input: [u8]) -> Str {
 }
 
 fn calculate(input: [u8], start_name: Text?) -> Text {
-  // The report is about the system that was read, and the service that was asked for.
+  // The report is about the system in the whole input, and all of the service that was asked for.
+  claim before topology.parse(text) { text.bytes == input }
   claim before report.render(found) {
     (any topology.parse(_) returned system { system == found.system })
-      and (start_name is none or start_name == found.system.steps[found.start].service)
+      and if start_name is some(name) {
+        found.system.steps[found.start].kind is :service(_)
+          and found.system.steps[found.start].service == name
+      } else {
+        any topology.Topology.default_start(_) returned start { start == found.start }
+      }
   }
 
   claim if succeeds {
@@ -74,10 +80,11 @@ fn print(text: [u8]) -> u8 {
 }
 
 fn main() -> u8 {
-  // Once the file is read, all of it goes to `calculate`.
+  // Once the file is read, all of it goes to `calculate`, along with any --from.
   claim after io.Reader.read_all(_, _) returned _ { calculate called }
-  claim before calculate(given, _) {
-    any io.Reader.read_all(_, _) returned contents { given == contents }
+  claim before calculate(given, start_name) {
+    (any io.Reader.read_all(_, _) returned contents { given == contents })
+      and any cli.read<Options>(_) returned chosen { start_name == chosen.start }
   }
 
   // A report is printed whole if the exit code is 0, and a mistake gets no report at all.

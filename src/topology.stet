@@ -30,6 +30,13 @@ pub data Topology { steps: List<Step> }
   }
 
 pub fn parse(text: Str) -> Topology {
+  // The answer is all the lines of this text, linked.
+  claim if succeeds {
+    any outline.parse(source) returned lines {
+      source == text and any link(given) returned linked { given == lines and linked == result }
+    }
+  }
+
   entries = outline.parse(text)
   if entries.is_empty() {
     fail Problem { line: 1, message: "there's no service here. Start with \"service NAME\"" }
@@ -185,7 +192,9 @@ spec fn is_step_for(entries: [Entry], entry: Entry, steps: [Step], step: Step) -
   step.line == entry.statement.line
     and step.kind == entry.statement.kind
     and step.deadline == entry.statement.deadline
+    and step.has_zero_limit == entry.statement.has_zero_limit
     and step.service == entry.service
+    and step.depth == entry.depth
     and (every part in step.parts { part < steps.size })
     and if step.kind is :call(name, _) {
       steps[step.parts[0]].kind == :service(name)
