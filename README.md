@@ -82,7 +82,7 @@ A table of every level follows, with each step's wait and requests. A wait there
 - `2s cap`: nothing in the step limits it, but a caller above gives up within this time.
 - `unbounded`: on some path to the step, there's no limit above or below it.
 
-A bad or negative duration, a circular call or a total that overflows prints `FILE:LINE:` and what's wrong, and no report. The exit code is 0 for a report (even an unbounded one), 1 for a mistake in the file, 2 for a wrong option or an unreadable file, and 3 if the report couldn't be written.
+A bad or negative duration, a circular call or a total that overflows prints `FILE:LINE:` and what's wrong, and no report. The exit code is 0 for a report (even an unbounded one), 1 for a mistake in the file, 2 for a wrong option or an unreadable file, and 3 if the report couldn't be written. If a pipe is closed early, as by `| head`, it ends quietly with 141.
 
 ## What's proved, and what's tested
 The proofs begin with the lines as they were read and nested, and end with the report's figures, before they're laid out. [src/runs.stet](src/runs.stet) says what a system can do, and [src/routes.stet](src/routes.stet) what's above a step. The proofs are about calculations that finish, so they don't rule out a crash.

@@ -31,6 +31,12 @@ awk 'BEGIN {
 "$PROGRAM" wide > out
 expect_line 'Up to 300,000 requests could land on db, the deepest service.'
 
+# That report is far more than a pipe holds, and its reader may only want the first line.
+{ "$PROGRAM" wide 2> err || echo $? > code; } | head -n 1 > out
+expect_line 'A request to api can wait up to 1m.'
+test "$(cat code)" = 141
+test ! -s err
+
 # There are 2^62 paths here, so they can't be followed one at a time.
 awk 'BEGIN {
   for (i = 0; i < 62; i++) {

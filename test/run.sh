@@ -22,6 +22,9 @@ printf 'service api\n  call db timeout 1m30s retries 1 pause 500µs\nservice db\
 expect_exit 0 "$PROGRAM" good
 expect_text out 'A request to api can wait up to 3m0.0005s.'
 
+expect_exit 3 sh -c '"$PROGRAM" good >&-'
+expect_text err 'the output is incomplete'
+
 printf 'service api\n  work 1d\n' > bad
 expect_exit 1 "$PROGRAM" bad
 expect_text err 'bad:2: bad work: unknown unit "d"'
