@@ -1,13 +1,9 @@
 # Notes
 
 ## Open questions
-SPEC.md leaves these open. Each is decided for now in the way that's given.
+Each is decided for now in the way that's given.
 
-- **Does a timeout of 0 mean "no limit" or "give up at once"?** Go's own libraries use both. It's read as no limit, which can't make the wait too short, and the report says so.
-- **Does work stop when its caller gives up?** The file doesn't say, so requests are counted as if it never does: every retry is sent, whatever deadline has passed. The count can be too high for a system that cancels, but not too low.
-- **Does a service take time of its own between its calls?** Only what its `work` lines say. But a service with no steps at all is unknown, and may hang.
-- **Should a total that overflows be refused even if a deadline cuts it short?** It is, as SPEC.md says of any overflowing total. So `timeout 30s retries 2147483647 deadline 2m`, which is how some clients say "retry forever", gets no report. The alternative is to report 2m and give no figure for the uncut total.
-- **Should a listed pause that no retry uses be refused?** It's ignored, since a configuration may list more than it needs. But someone who writes `attempts 3 pause 1s, 2s, 30s` and means `retries 3` isn't told, and gets too short a wait. The alternatives are a refusal or a note in the report.
+- **Should `--fit` be refused if its changes make a total overflow in a service that the request never gets to?** That service may retry a call billions of times, which has no total while the call can hang, and too large a one once it can't. The changed file would be refused, so `--fit` is too, with that line (rule 4). The alternative is to print changes that leave the file unusable.
 
 ## Rules that must always hold
 1. The wait that I'm shown is never shorter than one that my system could produce, and it's no longer than the worst of them.
@@ -16,6 +12,9 @@ SPEC.md leaves these open. Each is decided for now in the way that's given.
 4. A bad duration, a circular call or an overflowing total gives me a line to look at, and no numbers.
 5. No more requests can land on a service than I'm told.
 6. I'm told of every retry that a deadline could cut off.
+7. With the changes from `--fit` made, my request never waits longer than the duration that I gave, no retry can be cut off, and a caller gives up first only on unknown time.
+8. `--fit` never raises a timeout or a retry count, and never lowers a timeout to 0 or below its floor.
+9. Without `--fit`, `needs` makes no difference to a report.
 
 ## Other rules that a user would notice
 - A step that ends exactly at a limit fits within it.
@@ -28,5 +27,11 @@ SPEC.md leaves these open. Each is decided for now in the way that's given.
 - Lines end with LF or CR LF. Anything else that an editor may show as a line break, such as a lone carriage return or U+2028, is refused if there's text after it on its line.
 - Outside a comment, a no-break space or any other unusual space is refused.
 - A `service` line that's indented under another is refused, since it was most likely meant as a `call`. The whole file may be indented.
-- A `pause` with no `retries` or `attempts` is refused.
-- There's no way to write "retry forever". A large number under a `deadline` gives the right wait if its total doesn't overflow, but every one of those retries counts as a request.
+- A `pause` with no `retries` or `attempts` is refused. A listed pause that no retry uses is ignored, since lowering retries leaves some.
+- There's no way to write "retry forever". A large number under a `deadline` gives the right wait, but every one of those retries counts as a request, and a total that overflows is refused even there.
+- Requests are counted as if nothing is canceled: every retry is sent, whatever deadline has passed.
+- A service takes only its steps' time.
+- `needs 0` is a need of nothing, so it replaces the default of 100ms. `needs none` is a bad duration.
+- For `--fit`, unknown time is still unknown under a deadline.
+- A floor above Go's largest duration can't be written, so the first line that can't be fitted may give it as an overflow.
+- In the list of changes, a count has no commas, so that it can be copied into the file.
