@@ -17,6 +17,7 @@ pub data Planned {
   timeout: Int = forever,
   attempts: Int = 1,
   pauses: List<Int> = [],
+  needs: Int? = none,
   parts: List<Int> = [],  // the lines of what it waits for. For a call, that's the service.
   has_zero_limit: Bool = false,
 }
@@ -79,6 +80,8 @@ fn Plan.add_steps(edit self, edit rng: Rng, parent: Int, outer: Str, first: Int,
       if rng.below(2) == 0 {
         step.pauses = List.filled_by(1 + rng.below(4), _ => rng.below(5))
       }
+
+      if rng.below(3) == 0 { step.needs = rng.below(12) }
     } else {
       step.action = :work(if rng.below(10) == 0 { forever } else { rng.below(6) })
     }

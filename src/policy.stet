@@ -7,6 +7,7 @@ pub data Policy {
   timeout: Bound = :unlimited,  // for each attempt
   attempts: Attempts = 1,
   pauses: List<Nanos> = [],  // before each retry in turn, and the last one repeats
+  needs: Nanos? = none,      // the shortest timeout that it can live with, which only --fit uses
 }
 
 // The time from the start of the first attempt to the end of attempt number `last`, if each of them

@@ -13,6 +13,9 @@ pub fn write(step: Planned, edit rng: Rng) -> Written {
   if step.action is :call(_) {
     add_limit(edit settings, "timeout", step.timeout, edit has_zero_limit, edit rng)
     add_retries(edit settings, step, edit rng)
+    if step.needs is some(needs) {
+      settings.push(setting("needs", duration(needs, edit rng), edit rng))
+    }
   }
 
   rng.shuffle(edit settings)

@@ -12,7 +12,7 @@ pub data Statement {
   has_zero_limit: Bool = false,  // A timeout or a deadline of 0 was read as no limit.
 }
 
-type Setting = timeout | retries | attempts | pause | deadline
+type Setting = timeout | retries | attempts | pause | deadline | needs
 
 // Returns none for a line that's blank or a comment.
 pub fn parse(line: Int, text: Str) -> Statement? {
@@ -40,7 +40,7 @@ fn read_settings(edit statement: Statement, edit words: Words) {
   while words.rest.pop_front() is some(word) {
     if word == "," { continue }
     setting = Setting.from_name(word.trim_suffix(":")) else fail words.problem(
-      "expected timeout, retries, attempts, pause or deadline, and not \"{word}\""
+      "expected timeout, retries, attempts, pause, deadline or needs, and not \"{word}\""
     )
 
     if seen.has(setting) { fail words.problem("{setting.name} is given twice") }
@@ -73,6 +73,7 @@ fn read_setting(edit statement: Statement, edit words: Words, setting: Setting) 
     :retries => policy.attempts = words.attempts_after("retries", uncounted: 1)
     :attempts => policy.attempts = words.attempts_after("attempts", uncounted: 0)
     :pause => policy.pauses = words.pauses()
+    :needs => policy.needs = words.duration_after("needs")
     :deadline => panic("a deadline was read above")
   }
 }

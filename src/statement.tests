@@ -43,8 +43,22 @@ test "a timeout that's missing, none or zero is no limit" {
     == Statement { line: 1, kind, deadline: :unlimited, has_zero_limit: true }
 }
 
+test "a call can say what it needs, even after a list of pauses" {
+  expect kind_of(
+    each("call db needs 8ms attempts 1 pause 0", "call db retries 0 pause 0, needs: 8ms")
+  ) == :call("db", Policy { pauses: [0], needs: 8 * ms })
+  expect parse(1, "call db needs 0")
+    == Statement { line: 1, kind: :call("db", Policy { needs: 0 }) }
+}
+
 test "no value can be negative" {
-  for start in ["work", "service a deadline", "call a timeout", "call a retries 2 pause 1s,"] {
+  for start in [
+    "work",
+    "service a deadline",
+    "call a timeout",
+    "call a retries 2 pause 1s,",
+    "call a needs",
+  ] {
     expect refusal("{start} -1s").ends_with("can't be negative, and it's -1s")
   }
 
@@ -60,8 +74,11 @@ test "a line that could be misread is refused" {
     ("call db timeout", "\"timeout\" needs a duration"),
     ("call db timeout \"\"", "bad timeout: invalid duration \"\""),
     ("call db timeout 30", "bad timeout: missing unit in duration \"30\""),
-    ("call db timeout 1m 30s", "expected timeout, retries, attempts, pause or deadline"),
-    ("call db retries 1 pause 1m 30s", "expected timeout, retries, attempts, pause or deadline"),
+    ("call db timeout 1m 30s", "expected timeout, retries, attempts, pause, deadline or needs"),
+    (
+      "call db retries 1 pause 1m 30s",
+      "expected timeout, retries, attempts, pause, deadline or needs",
+    ),
     ("call db retries 1 pause 0,5s", "bad pause: unknown unit"),
     ("call db timeout 1s timeout 2s", "timeout is given twice"),
     ("call db retries 1 attempts 2", "give retries or attempts, but not both"),
@@ -71,6 +88,9 @@ test "a line that could be misread is refused" {
     ("call db retries 9223372036854775807", "overflow"),
     ("call db attempts 99999999999999999999", "overflow"),
     ("service api timeout 1s", "only a call takes \"timeout\""),
+    ("service api needs 1s", "only a call takes \"needs\""),
+    ("call db needs none", "bad needs: invalid duration"),
+    ("call db needs 1s needs 2s", "needs is given twice"),
   ] {
     expect refusal(text).starts_with(start)
   }

@@ -49,6 +49,7 @@ fn kind_in_plan(step: Planned) -> Kind {
       timeout: as_bound(step.timeout),
       attempts: step.attempts,
       pauses: step.pauses.map(pause => durations.Nanos(pause)),
+      needs: step.needs.map(needs => durations.Nanos(needs)),
     })
     :work(time) => :work(as_bound(time))
     :sequence => :sequence
