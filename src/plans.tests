@@ -18,8 +18,9 @@ pub data Planned {
   attempts: Int = 1,
   pauses: List<Int> = [],
   needs: Int? = none,
-  parts: List<Int> = [],  // the lines of what it waits for. For a call, that's the service.
-  has_zero_limit: Bool = false,
+  parts: List<Int> = [],         // the lines of what it waits for. For a call, that's the service.
+  zero_limits: List<Text> = [],  // the missing limits that are written as 0
+  counts_retries: Bool = false,
 }
 
 pub data Plan {
@@ -101,14 +102,13 @@ fn maybe_limit(edit rng: Rng, one_in: Int) -> Int {
 }
 
 // Writes the step at the end of the file, and returns its line.
-fn Plan.add(edit self, edit rng: Rng, step: Planned, indent: Str) -> Int {
+fn Plan.add(edit self, edit rng: Rng, take step: Planned, indent: Str) -> Int {
   while rng.below(6) == 0 {
     @lines.push(one_of(["", " \t", "# call s0", "   # work 1h"], edit rng))
   }
 
-  written = spellings.write(step, edit rng)
-  @lines.push(indent + written.text)
-  @steps[@lines.size] = Planned { ..step, has_zero_limit: written.has_zero_limit }
+  @lines.push(indent + spellings.write(edit step, edit rng))
+  @steps[@lines.size] = step
   @lines.size
 }
 

@@ -202,7 +202,7 @@ fn Played.notes(self) -> List<Text> {
   var notes = List<Text>()
   for line, step in @plan.steps {
     if @visits.has(line) {
-      if step.has_zero_limit {
+      if not step.zero_limits.is_empty() {
         notes.push("line {line}: a timeout or deadline of 0 is read as no limit.")
       }
     } else if step.action is :service {

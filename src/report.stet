@@ -212,7 +212,7 @@ fn notes(found: Analysis) -> List<Text> {
 
   for at in found.system.in_file_order() {
     step = found.system.steps[at]
-    if found.reaches[at] is not none and step.has_zero_limit {
+    if found.reaches[at] is not none and step.spelling.has_zero_limit() {
       lines.push("line {step.line}: a timeout or deadline of 0 is read as no limit.")
     } else if found.reaches[at] is none and step.kind is :service(name) {
       lines.push("line {step.line}: this request never gets to {name}. To start there, use --from.")

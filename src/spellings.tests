@@ -2,17 +2,13 @@
 import random { Rng }
 import ./plans { Planned, forever }
 
-pub data Written {
-  text: Text,
-  has_zero_limit: Bool,  // A missing limit was written as 0.
-}
-
-pub fn write(step: Planned, edit rng: Rng) -> Written {
-  var settings = List<Text>(), has_zero_limit = false
-  add_limit(edit settings, "deadline", step.deadline, edit has_zero_limit, edit rng)
+// Records in the step the spellings that the output depends on.
+pub fn write(edit step: Planned, edit rng: Rng) -> Text {
+  var settings = List<Text>()
+  add_limit(edit settings, "deadline", step.deadline, edit step.zero_limits, edit rng)
   if step.action is :call(_) {
-    add_limit(edit settings, "timeout", step.timeout, edit has_zero_limit, edit rng)
-    add_retries(edit settings, step, edit rng)
+    add_limit(edit settings, "timeout", step.timeout, edit step.zero_limits, edit rng)
+    add_retries(edit settings, edit step, edit rng)
     if step.needs is some(needs) {
       settings.push(setting("needs", duration(needs, edit rng), edit rng))
     }
@@ -25,7 +21,7 @@ pub fn write(step: Planned, edit rng: Rng) -> Written {
   }
 
   text.add(one_of(["", "", "  ", " # retries 9", " #work 1h"], edit rng))
-  Written { text, has_zero_limit }
+  text
 }
 
 pub fn one_of(choices: [Str], edit rng: Rng) -> Text { choices[rng.below(choices.size)] }
@@ -41,22 +37,29 @@ fn opening(step: Planned, edit rng: Rng) -> Text {
   }
 }
 
-fn add_limit(edit settings: List<Text>, name: Str, limit: Int, edit is_zero: Bool, edit rng: Rng) {
+fn add_limit(
+  edit settings: List<Text>,
+  name: Str,
+  limit: Int,
+  edit zeros: List<Text>,
+  edit rng: Rng,
+) {
   if limit < forever {
     settings.push(setting(name, duration(limit, edit rng), edit rng))
   } else if rng.below(4) == 0 {
     value = one_of(["none", "0", "0s"], edit rng)
-    if value != "none" { is_zero = true }
+    if value != "none" { zeros.push(name) }
     settings.push(setting(name, value, edit rng))
   }
 }
 
-fn add_retries(edit settings: List<Text>, step: Planned, edit rng: Rng) {
+fn add_retries(edit settings: List<Text>, edit step: Planned, edit rng: Rng) {
   if step.attempts == 1 and step.pauses.is_empty() and rng.below(2) == 0 { return }
-  if rng.below(2) == 0 {
-    settings.push(setting("attempts", quoted("{step.attempts}", edit rng), edit rng))
-  } else {
+  step.counts_retries = rng.below(2) == 0
+  if step.counts_retries {
     settings.push(setting("retries", "{step.attempts - 1}", edit rng))
+  } else {
+    settings.push(setting("attempts", quoted("{step.attempts}", edit rng), edit rng))
   }
 
   if not step.pauses.is_empty() {

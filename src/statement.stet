@@ -9,8 +9,17 @@ pub data Statement {
   line: Int,
   kind: Kind,
   deadline: Bound = :unlimited,
-  has_zero_limit: Bool = false,  // A timeout or a deadline of 0 was read as no limit.
+  spelling: Spelling = Spelling {},
 }
+
+// How a line was written, where that changes the words of the output and none of its figures.
+pub data Spelling {
+  has_zero_timeout: Bool = false,  // A timeout of 0 was read as no limit.
+  has_zero_deadline: Bool = false,
+  counts_retries: Bool = false,  // It says "retries", and not "attempts".
+}
+
+pub fn Spelling.has_zero_limit(self) -> Bool { @has_zero_timeout or @has_zero_deadline }
 
 type Setting = timeout | retries | attempts | pause | deadline | needs
 
@@ -56,11 +65,13 @@ fn read_settings(edit statement: Statement, edit words: Words) {
   if seen.has(:pause) and not seen.has(:retries) and not seen.has(:attempts) {
     fail words.problem("there's a pause between attempts, so say how many, as in \"retries 2\"")
   }
+
+  statement.spelling.counts_retries = seen.has(:retries)
 }
 
 fn read_setting(edit statement: Statement, edit words: Words, setting: Setting) {
   if setting is :deadline {
-    statement.deadline = words.limit_after("deadline", edit statement.has_zero_limit)
+    statement.deadline = words.limit_after("deadline", edit statement.spelling.has_zero_deadline)
     return
   }
 
@@ -69,7 +80,8 @@ fn read_setting(edit statement: Statement, edit words: Words, setting: Setting) 
   )
 
   match setting {
-    :timeout => policy.timeout = words.limit_after("timeout", edit statement.has_zero_limit)
+    :timeout =>
+      policy.timeout = words.limit_after("timeout", edit statement.spelling.has_zero_timeout)
     :retries => policy.attempts = words.attempts_after("retries", uncounted: 1)
     :attempts => policy.attempts = words.attempts_after("attempts", uncounted: 0)
     :pause => policy.pauses = words.pauses()

@@ -39,8 +39,14 @@ test "settings can be pasted from several kinds of configuration" {
 test "a timeout that's missing, none or zero is no limit" {
   kind = Kind.call("db", Policy { timeout: :unlimited })
   expect parse(1, each("call db", "call db timeout none")) == Statement { line: 1, kind }
-  expect parse(1, each("call db timeout 0", "call db timeout 0.1ns", "call db deadline 0s"))
-    == Statement { line: 1, kind, deadline: :unlimited, has_zero_limit: true }
+  expect parse(1, each("call db timeout 0", "call db timeout 0.1ns"))
+    == Statement { line: 1, kind, spelling: Spelling { has_zero_timeout: true } }
+  expect parse(1, "call db deadline 0s") == Statement {
+    line: 1,
+    kind,
+    deadline: :unlimited,
+    spelling: Spelling { has_zero_deadline: true },
+  }
 }
 
 test "a call can say what it needs, even after a list of pauses" {

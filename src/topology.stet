@@ -3,14 +3,14 @@ import graph
 import ./durations { Bound }
 import ./outline { Entry }
 import ./problem { Problem }
-import ./statement { Kind }
+import ./statement { Kind, Spelling }
 
 // One line of the file. A service is a step too, which runs its parts in sequence.
 pub data Step {
   line: Int,
   kind: Kind,
   deadline: Bound,  // for the whole step, with any retries
-  has_zero_limit: Bool,
+  spelling: Spelling,
   service: Text,      // the service that this line declares or belongs to
   depth: Size,        // how deeply it's indented in that service
   parts: List<Size>,  // the positions of what it waits for. For a call, that's the service.
@@ -130,7 +130,7 @@ fn step_of(entry: Entry, take parts: List<Size>) -> Step {
     line: entry.statement.line,
     kind: entry.statement.kind,
     deadline: entry.statement.deadline,
-    has_zero_limit: entry.statement.has_zero_limit,
+    spelling: entry.statement.spelling,
     service: entry.service,
     depth: entry.depth,
     parts,
@@ -192,7 +192,7 @@ spec fn is_step_for(entries: [Entry], entry: Entry, steps: [Step], step: Step) -
   step.line == entry.statement.line
     and step.kind == entry.statement.kind
     and step.deadline == entry.statement.deadline
-    and step.has_zero_limit == entry.statement.has_zero_limit
+    and step.spelling == entry.statement.spelling
     and step.service == entry.service
     and step.depth == entry.depth
     and (every part in step.parts { part < steps.size })

@@ -65,7 +65,12 @@ test "every step, retry and pause is read as it was planned, and in its place" (
     planned = plan.step(step.line)
     expect step.kind == kind_in_plan(planned)
     expect step.deadline == as_bound(planned.deadline)
-    expect step.has_zero_limit == planned.has_zero_limit
+    expect step.spelling == Spelling {
+      has_zero_timeout: planned.zero_limits.has("timeout"),
+      has_zero_deadline: planned.zero_limits.has("deadline"),
+      counts_retries: planned.counts_retries,
+    }
+
     expect step.service == planned.service and step.depth == planned.depth
     expect step.parts.map(part => system.steps[part].line) == planned.parts
   }
