@@ -29,7 +29,7 @@ pub fn parse(text: Str) -> Nanos {
 }
 
 const microsecond = 1000
-const millisecond = 1000 * microsecond
+pub const millisecond = 1000 * microsecond
 const second = 1000 * millisecond
 const minute = 60 * second
 const hour = 60 * minute

@@ -4,8 +4,8 @@ import random { Rng }
 import ./spellings { one_of }
 
 // How long a hang lasts, and the value of a limit that's missing. It's far longer than anything
-// else in a plan. The other times are a few nanoseconds, so that ties are common.
-pub const forever = 1_000_000_000
+// else in a plan. The other times are a few units, so that ties are common.
+pub const forever = 1_000_000_000_000
 
 pub type Action = service | call(name: Text) | work(time: Int) | sequence | parallel
 
@@ -25,19 +25,20 @@ pub data Planned {
 
 pub data Plan {
   line_break: Text,
+  unit: Int,  // in nanoseconds
   lines: List<Text> = [],
   steps: Map<Int, Planned> = Map(),  // by their lines, in the file's order
 }
 
 // The request starts at s0, wherever that's written.
-pub fn random_plan(seed: u64) -> Plan {
+pub fn random_plan(seed: u64, unit: Int = 1) -> Plan {
   var rng = random.new(seed)
-  var plan = Plan { line_break: one_of(["\n", "\n", "\r\n"], edit rng) }
+  var plan = Plan { line_break: one_of(["\n", "\n", "\r\n"], edit rng), unit }
   count = 2 + rng.below(3)
   var order = List.filled_by(count, index => Int(index))
   rng.shuffle(edit order)
   for index in order {
-    deadline = maybe_limit(edit rng, 4)
+    deadline = plan.maybe_limit(edit rng, 4)
     service = Planned { action: :service, service: "s{index}", depth: 0, deadline }
     line = plan.add(edit rng, service, indent: "")
     if rng.below(8) > 0 { plan.add_steps(edit rng, line, "", index + 1, count) }
@@ -63,7 +64,7 @@ fn Plan.add_steps(edit self, edit rng: Rng, parent: Int, outer: Str, first: Int,
   above = @step(parent)
   indent = outer + one_of([" ", "  ", "    ", "\t"], edit rng)
   for _ in 0..if rng.below(8) == 0 { 3 } else { 1 + rng.below(2) } {
-    deadline = maybe_limit(edit rng, 6)
+    deadline = @maybe_limit(edit rng, 6)
     var step = Planned {
       action: :parallel,
       service: above.service,
@@ -76,15 +77,15 @@ fn Plan.add_steps(edit self, edit rng: Rng, parent: Int, outer: Str, first: Int,
       if choice == 0 { step.action = :sequence }
     } else if choice < 10 and first < count {
       step.action = :call("s{first + rng.below(count - first)}")
-      step.timeout = maybe_limit(edit rng, 2)
+      step.timeout = @maybe_limit(edit rng, 2)
       step.attempts = 1 + rng.below(4)
       if rng.below(2) == 0 {
-        step.pauses = List.filled_by(1 + rng.below(4), _ => rng.below(5))
+        step.pauses = List.filled_by(1 + rng.below(4), _ => rng.below(5) * @unit)
       }
 
-      if rng.below(3) == 0 { step.needs = rng.below(12) }
+      if rng.below(3) == 0 { step.needs = rng.below(12) * @unit }
     } else {
-      step.action = :work(if rng.below(10) == 0 { forever } else { rng.below(6) })
+      step.action = :work(if rng.below(10) == 0 { forever } else { rng.below(6) * @unit })
     }
 
     line = @add(edit rng, step, indent)
@@ -93,12 +94,12 @@ fn Plan.add_steps(edit self, edit rng: Rng, parent: Int, outer: Str, first: Int,
   }
 }
 
-fn maybe_limit(edit rng: Rng, one_in: Int) -> Int {
+fn Plan.maybe_limit(self, edit rng: Rng, one_in: Int) -> Int {
   if rng.below(one_in) > 0 { return forever }
 
   // Some limits are long enough to last into a caller's retries.
   range = if rng.below(2) == 0 { 30 } else { 120 }
-  1 + rng.below(range)
+  (1 + rng.below(range)) * @unit
 }
 
 // Writes the step at the end of the file, and returns its line.

@@ -74,7 +74,7 @@ fn setting(name: Str, value: Str, edit rng: Rng) -> Text {
 
 fn duration(nanos: Int, edit rng: Rng) -> Text {
   text: Text = match rng.below(5) {
-    0 => "0.{nanos.zero_pad(3)}{one_of(["us", "µs"], edit rng)}"
+    0 => "{nanos / 1000}.{(nanos % 1000).zero_pad(3)}{one_of(["us", "µs"], edit rng)}"
     1 => "+{nanos / 2}ns{nanos - nanos / 2}ns"
     else => "{nanos}ns"
   }

@@ -71,7 +71,7 @@ fn time_needed(step: Step, waits: [Bound]) -> Bound? {
   }
 }
 
-fn in_sequence(waits: [Bound]) -> Bound? {
+pub fn in_sequence(waits: [Bound]) -> Bound? {
   claim if waits.has(:unlimited) {
     result == :unlimited
   } else {
@@ -87,7 +87,7 @@ fn in_sequence(waits: [Bound]) -> Bound? {
   :at_most(try Nanos.of(total))
 }
 
-fn in_parallel(waits: [Bound]) -> Bound {
+pub fn in_parallel(waits: [Bound]) -> Bound {
   claim every wait in waits { not wait.exceeds(result) }
   claim waits.has(result) or result == :at_most(0)
 

@@ -1,0 +1,94 @@
+import ./fit_model
+import ./model
+
+// The floor of the service named a.
+fn floor_of(text: Str) -> Text {
+  system = topology.parse(text)
+  match of(system)[system.find_service("a") else panic("there's an a")].time {
+    :at_most(nanos) => show(nanos)
+    :unlimited => "overflow"
+  }
+}
+
+fn refusal(text: Str, target: Str = "10s") -> Text {
+  system = topology.parse(text)
+  found = analysis.of(system, system.find_service("a") else panic("there's an a"))
+  nanos = durations.parse(target)
+  check(found, of(system), nanos) catch problem { return "{problem.line}: {problem.message}" }
+
+  "accepted"
+}
+
+test "floors add up in sequence, and the longest counts in parallel" {
+  expect floor_of("service a\n work 1s\n work unknown\n parallel\n  work 2s\n  work 3s") == "4s"
+}
+
+test "a call's floor is the longest of 1ms, its need and its service's floor" {
+  expect floor_of("service a\n call b retries 5 pause 1s\nservice b\n work 1us") == "1ms"
+  expect floor_of("service a\n call b needs 2s\nservice b\n work 1s") == "2s"
+  expect floor_of("service a\n call b needs 2s\nservice b\n work 3s") == "3s"
+}
+
+test "a call straight to unknown time needs 100ms, unless its line says less" {
+  b = each("\nservice b", "\nservice b\n parallel\n  work unknown deadline 5ms")
+  expect floor_of(each("service a\n call b", "service a\n call b timeout 0") + b) == "100ms"
+  expect floor_of("service a\n call b timeout 30ms" + b) == "30ms"
+  expect floor_of("service a\n call b needs 0" + b) == "1ms"
+  expect floor_of("service a\n call c\nservice c\n call b needs 7ms" + b) == "7ms"
+}
+
+test "a limit may equal its floor, but not be shorter" {
+  exact = "service a deadline 2s\n call b timeout 2s deadline 2s needs 2s\nservice b"
+  expect refusal(exact, "2s") == "accepted"
+  expect refusal(exact, "1.999999999s") == "1: a needs at least 2s, so it can't fit in 1.999999999s"
+  expect refusal("service a\n call b timeout 999us\nservice b")
+    == "2: this call needs at least 1ms, but its timeout is 999us"
+  expect refusal("service a\n work 2s deadline 1s")
+    == "2: this step needs at least 2s, but its deadline is 1s"
+}
+
+test "unknown time is only accepted in a called service that makes no calls" {
+  expect refusal("service a\n call b\nservice b\n work 1s\n work unknown") == "accepted"
+  expect refusal("service a deadline 1s").starts_with("1: a has unknown time")
+  expect refusal("service top\n call a\nservice a\n work unknown").starts_with("4: a has unknown")
+  expect refusal("service a\n call b\nservice b\n work unknown deadline 1s\n call c\nservice c")
+    .starts_with("4: b has unknown time")
+}
+
+test "the first line in the file is named, of those that the request gets to" {
+  text = "service top\n work unknown\n call a timeout 1ms\nservice b\n work 2s deadline 1s\n"
+  expect refusal(text + "service a deadline 1s\n call b").starts_with("5: ")
+  expect refusal(text + "service a\n work 1s") == "accepted"
+}
+
+test "floors that overflow are refused, but not in a service that the request never gets to" {
+  calls = " call b needs 2000000h\n call b needs 2000000h\nservice b"
+  expect refusal("service a\n" + calls, "2562047h47m16.854775807s")
+    .starts_with("1: overflow: a needs at least 292 years")
+  expect refusal("service a\n work 1s\nservice spare\n" + calls) == "accepted"
+}
+
+test "every floor and refusal is the model's" (seed: u64) {
+  request = fit_model.random_request(seed)
+  found = model.analyze(request.plan)
+  floors = of(found.system)
+  for at, step in found.system.steps {
+    expect floors[at].time == :at_most(fit_model.floor(request.plan, step.line))
+  }
+
+  expected = fit_model.refusal(request)
+  check(found, floors, request.target) catch problem {
+    expect problem.line == expected?.line
+    expect problem.message.contains(
+      if expected?.floor is some(floor) {
+        " needs at least {show(floor)}, "
+      } else {
+        "unknown time"
+      }
+    )
+
+    return
+  }
+
+  expect expected is none
+}
