@@ -179,37 +179,7 @@ fn last_start(policy: Policy, each: Bound) -> Bound {
 
 fn first_cut_off(policy: Policy, each: Bound, left: Nanos?) -> Attempts? {
   (:at_most(nanos), some(time)) = (each, left) else return 1
-  first_to_overrun(policy, nanos, time)
-}
-
-// A binary search, since there may be billions of attempts.
-fn first_to_overrun(policy: Policy, each: Nanos, left: Nanos) -> Attempts? {
-  // The attempts that can end too late are exactly those from the result on.
-  claim every attempt in 1..=policy.attempts {
-    (attempt * each + paused(policy.pauses, attempt) > left)
-      == (result is some(first) and first <= attempt)
-  }
-
-  prove every a in 1..=policy.attempts {
-    every b in a..=policy.attempts {
-      a * each + paused(policy.pauses, a) <= b * each + paused(policy.pauses, b)
-    }
-  } by {
-    // A later attempt never ends sooner, which is what makes a binary search right.
-    more_attempts_take_longer(policy.pauses, each, a, b)
-  }
-
-  if policy.time_through(policy.attempts, each) <= i128(left) { return none }
-  var low: Attempts = 1, high = policy.attempts
-  while low < high {
-    invariant low <= high <= policy.attempts
-    invariant high * each + paused(policy.pauses, high) > left
-
-    middle = low + (high - low) / 2
-    if policy.time_through(middle, each) > i128(left) { high = middle } else { low = middle + 1 }
-  }
-
-  low
+  policy.first_to_overrun(nanos, time)
 }
 
 pub spec fn time_in(budget: Budget) -> Int {

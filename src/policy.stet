@@ -35,6 +35,36 @@ pub fn Policy.time_paused(self, last: Attempts) -> i128 {
   total
 }
 
+// A binary search, since there may be billions of attempts.
+pub fn Policy.first_to_overrun(self, each: Nanos, left: Nanos) -> Attempts? {
+  // The attempts that can end too late are exactly those from the result on.
+  claim every attempt in 1..=@attempts {
+    (attempt * each + paused(@pauses, attempt) > left)
+      == (result is some(first) and first <= attempt)
+  }
+
+  prove every a in 1..=@attempts {
+    every b in a..=@attempts {
+      a * each + paused(@pauses, a) <= b * each + paused(@pauses, b)
+    }
+  } by {
+    // A later attempt never ends sooner, which is what makes a binary search right.
+    more_attempts_take_longer(@pauses, each, a, b)
+  }
+
+  if @time_through(@attempts, each) <= i128(left) { return none }
+  var low: Attempts = 1, high = @attempts
+  while low < high {
+    invariant low <= high <= @attempts
+    invariant high * each + paused(@pauses, high) > left
+
+    middle = low + (high - low) / 2
+    if @time_through(middle, each) > i128(left) { high = middle } else { low = middle + 1 }
+  }
+
+  low
+}
+
 // The time that's spent in pauses by a call that makes this many attempts, one pause at a time.
 pub spec fn paused(pauses: [Nanos], attempts: Int) -> Int {
   claim result >= 0

@@ -1,0 +1,41 @@
+const thrice = Policy { timeout: :at_most(100), attempts: 3, pauses: [10, 20] }
+
+fn cut_thrice(share: Nanos, service_wait: Bound = :unlimited, floor: Nanos = 5) -> Cut {
+  to_share(thrice, service_wait, :at_most(floor), :at_most(share))
+}
+
+test "a call keeps the attempts that fit, with their pauses" {
+  for (share, attempts, time) in [
+    (330, 3, 330),
+    (329, 2, 210),
+    (210, 2, 210),
+    (209, 1, 100),
+    (100, 1, 100),
+  ] {
+    expect cut_thrice(share) == Cut { timeout: :at_most(100), attempts }
+    expect cut_thrice(share).time(thrice, :unlimited) == :at_most(time)
+  }
+}
+
+test "an attempt takes no longer than the called service does" {
+  expect cut_thrice(60, service_wait: :at_most(10)) == Cut { timeout: :at_most(100), attempts: 3 }
+}
+
+test "if no attempt fits, one is kept, with the longer of the share and the floor" {
+  expect cut_thrice(99) == Cut { timeout: :at_most(99), attempts: 1 }
+  expect cut_thrice(0) == Cut { timeout: :at_most(5), attempts: 1 }
+  expect to_share(Policy {}, :unlimited, :at_most(5), :at_most(70))
+    == Cut { timeout: :at_most(70), attempts: 1 }
+}
+
+test "a timeout stays if lowering it wouldn't shorten the attempt" {
+  expect cut_thrice(20, service_wait: :at_most(40), floor: each(40, 50))
+    == Cut { timeout: :at_most(100), attempts: 1 }
+}
+
+test "attempts aren't counted one at a time" {
+  most = Policy { attempts: Int.max_value() }
+  expect to_share(most, :at_most(1), :at_most(5), :at_most(1_000_000_000_000)).attempts
+    == 1_000_000_000_000
+  expect to_share(most, :at_most(0), :at_most(5), :at_most(0)).attempts == most.attempts
+}
