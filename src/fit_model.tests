@@ -1,6 +1,7 @@
 // A slow model of --fit, written from its rules as the owner gave them. It works on a plan, so it
-// shares nothing with the program.
+// shares no code with the program.
 import random
+import ./model
 import ./plans { Plan, Planned, forever }
 
 const ms = 1_000_000
@@ -63,4 +64,98 @@ pub fn refusal(request: Request) -> Refusal? {
   }
 
   none
+}
+
+// The plan with its changes made, though its text is still the old one.
+pub fn fitted(request: Request) -> Plan {
+  plan = request.plan
+  waits = Map.of(model.play(plan), visit => (visit.line, min(visit.took, forever)))
+  var fitting = Fitting { original: plan, waits, plan }
+
+  // A service only calls those with higher numbers.
+  services = plan.steps.keys().filter(line => plan.step(line).depth == 0 and is_reached(plan, line))
+  for service in services.sorted_by(line => plan.step(line).service) {
+    calls = waits.keys().filter(line => plan.step(line).action == :call(plan.step(service).service))
+    budget = calls.map(call => fitting.attempt_time(call)).min() else request.target
+    fitting.fit_deadlines(service)
+    fitting.fit(service, budget)
+  }
+
+  fitting.plan
+}
+
+// `waits` has the wait, before any change, for each line that the request gets to.
+type Fitting { original: Plan, waits: Map<Int, Int>, plan: Plan }
+
+fn Fitting.attempt_time(self, call: Int) -> Int {
+  step = @plan.step(call)
+  min(step.timeout, @waits.get(step.parts[0]) else panic("it's reached"))
+}
+
+fn Fitting.fit_deadlines(edit self, line: Int) {
+  step = @original.step(line)
+  if step.action is not :call(_) {
+    for part in step.parts { @fit_deadlines(part) }
+  }
+
+  if step.deadline < forever { @fit(line, step.deadline) }
+}
+
+// Tries each share in turn, from well above the budget.
+fn Fitting.fit(edit self, line: Int, budget: Int) {
+  calls = @calls_in(line)
+  if calls.is_empty() or @time(line, none) <= budget { return }
+  var share = (budget / ms + 10) * ms
+  while @time(line, share) > budget {
+    share -= ms
+    expect share >= 0
+  }
+
+  for call in calls { @plan.steps[call] = @cut(call, share) }
+}
+
+fn Fitting.calls_in(self, line: Int) -> List<Int> {
+  step = @plan.step(line)
+  if step.action is :call(_) { [line] } else { step.parts.flat_map(part => @calls_in(part)) }
+}
+
+fn Fitting.cut(self, call: Int, share: Int) -> Planned {
+  var step = @plan.step(call)
+  each = @attempt_time(call)
+  while step.attempts > 1 and call_time(step, each) > share { step.attempts -= 1 }
+  if each > share {
+    timeout = max(share, floor(@original, call))
+    if timeout < each { step.timeout = timeout }
+  }
+
+  step
+}
+
+fn call_time(step: Planned, each: Int) -> Int {
+  var time = each
+  for retry in 0..step.attempts - 1 {
+    time += (step.pauses.get(retry) else step.pauses.last() else 0) + each
+  }
+
+  time
+}
+
+fn Fitting.time(self, line: Int, share: Int?) -> Int {
+  step = @plan.step(line)
+  match step.action {
+    :work(time) => time
+    :service | :sequence => step.parts.sum(part => @time(part, share))
+    :parallel => step.parts.map(part => @time(part, share)).max() else panic("a group has steps")
+    :call(_) => {
+      cut = if share is some(time) { @cut(line, time) } else { step }
+      call_time(cut, min(cut.timeout, @attempt_time(line)))
+    }
+  }
+}
+
+// The first request from this seed on that can be fitted.
+pub fn fittable_request(seed: u64) -> Request {
+  var next = seed
+  while refusal(random_request(next)) is not none { next = next +% 1 }
+  random_request(next)
 }
