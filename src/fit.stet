@@ -94,14 +94,19 @@ fn Draft.time_at(self, at: Size, share: Bound) -> Bound {
 }
 
 fn Draft.cut_calls(edit self, at: Size, share: Bound) {
-  :call(name, policy) = @steps[at].kind else {
-    for part in copy @steps[at].parts { @cut_calls(part, share) }
-    return
+  if @steps[at].kind is :call(_, policy) {
+    cut = @cut_at(at, policy, share)
+    apply(cut, edit @steps[at])
+  } else {
+    for part in @before.system.steps[at].parts { @cut_calls(part, share) }
   }
+}
 
-  cut = @cut_at(at, policy, share)
-  if cut.timeout != policy.timeout { @steps[at].spelling.has_zero_timeout = false }
-  @steps[at].kind = :call(name, Policy { ..policy, timeout: cut.timeout, attempts: cut.attempts })
+fn apply(cut: Cut, edit call: Step) {
+  :call(_, policy) = edit call.kind else panic("only a call is cut")
+  if cut.timeout != policy.timeout { call.spelling.has_zero_timeout = false }
+  policy.timeout = cut.timeout
+  policy.attempts = cut.attempts
 }
 
 fn Draft.cut_at(self, call: Size, policy: Policy, share: Bound) -> Cut {

@@ -1,6 +1,7 @@
 // A slow model of --fit, written from its rules as the owner gave them. It works on a plan, so it
-// shares no code with the program.
+// shares nothing with the program but the writing of a duration.
 import random
+import ./durations { show }
 import ./model
 import ./plans { Plan, Planned, forever }
 
@@ -158,4 +159,52 @@ pub fn fittable_request(seed: u64) -> Request {
   var next = seed
   while refusal(random_request(next)) is not none { next = next +% 1 }
   random_request(next)
+}
+
+pub fn list(plan: Plan, changed: Plan) -> Text {
+  var text = ""
+  for line, was in plan.steps {
+    now = changed.step(line)
+    :call(name) = was.action else continue
+    if now == was { continue }
+    timeout: Text = if was.timeout == forever { "none" } else { show(was.timeout) }
+    (word, uncounted) = if was.counts_retries { ("retries", 1) } else { ("attempts", 0) }
+    text.add("  line {line}: {was.service} to {name}:")
+    if now.timeout != was.timeout { text.add(" timeout {timeout} -> {show(now.timeout)},") }
+    if now.attempts != was.attempts {
+      text.add(" {word} {was.attempts - uncounted} -> {now.attempts - uncounted}")
+    }
+
+    text = text.trim_suffix(",") + "\n"
+  }
+
+  if text.is_empty() { "  Nothing to change.\n" } else { text }
+}
+
+// The file, with each changed line written again.
+pub fn edited_text(plan: Plan, changed: Plan) -> Text {
+  var edited = copy plan
+  for line, step in changed.steps {
+    :call(name) = step.action else continue
+    if step == plan.step(line) { continue }
+    written = plan.lines[line - 1]
+    var text = "{written[..written.size - written.trim_start().size]}call {name}"
+    for (setting, limit) in [("timeout", step.timeout), ("deadline", step.deadline)] {
+      if limit < forever {
+        text.add(" {setting} {limit}ns")
+      } else if step.zero_limits.has(setting) {
+        text.add(" {setting} 0")
+      }
+    }
+
+    text.add(" attempts {step.attempts}")
+    if not step.pauses.is_empty() {
+      text.add(" pause " + step.pauses.map(pause => "{pause}ns").join(", "))
+    }
+
+    if step.needs is some(needs) { text.add(" needs {needs}ns") }
+    edited.lines[line - 1] = text
+  }
+
+  edited.text()
 }

@@ -1,4 +1,4 @@
-// timeout-budget FILE [--from SERVICE]
+// timeout-budget FILE [--from SERVICE] [--fit DURATION]
 // timeout-budget --example
 //
 // Reads a description of which services call which, and prints how long a request can wait.
@@ -6,22 +6,41 @@ import cli
 import io
 import printf
 import ./analysis
+import ./changes
+import ./durations { Nanos }
+import ./fit
 import ./problem { Problem }
 import ./report
 import ./topology
 
 // Works out the longest that a request can wait through nested retries and timeouts.
+//
+// With --fit, it lists timeouts and retries to lower, and then reports as if you had lowered them.
+// The file isn't changed. The list is one way to fit, and not the only one. To steer it, add
+// "needs 800ms" to a call: that's the shortest timeout it can live with. Without that, a call to a
+// service with unknown time needs 100ms, or its timeout if that's shorter.
 data Options {
   file: cli.FileOrDash?,  // which services call which, or - for standard input
-  start: Text?,           // where the request starts, if not at the service that nobody calls
-  example: Bool,          // print a file to start from
+  start: Text?,  // where the request starts, if not at the service that nobody calls
+  fit: Text?,  // say what to lower, so that the request waits no longer than this, such as 7s
+  example: Bool,  // print a file to start from
 } where example == (file is none), "give either a FILE, or --example for one to start from"
 
-Options is cli.Cli { file as "FILE", start as "--from SERVICE" }
+Options is cli.Cli {
+  file as "FILE", start as "--from SERVICE", fit as "--fit DURATION"
+}
 
 const example_file: [u8] = embed "example.txt"
 
 data UnknownStart { name: Text }
+data BadTarget {}
+
+// Go reads it, like the durations in the file.
+fn parse_target(option: Text?) -> Nanos? {
+  nanos = durations.parse(try option) catch _ { fail BadTarget {} }
+  if nanos == 0 { fail BadTarget {} }
+  nanos
+}
 
 fn decode(input: [u8]) -> Str {
   if input.utf8() is some(text) { return text }
@@ -30,7 +49,7 @@ fn decode(input: [u8]) -> Str {
   fail Problem { line: index + 1, message: "this isn't UTF-8 text" }
 }
 
-fn calculate(input: [u8], start_name: Text?) -> Text {
+fn calculate(input: [u8], start_name: Text?, target: Nanos? = none) -> Text {
   // The report is about the system in the whole input, and all of the service that was asked for.
   claim before topology.parse(text) { text.bytes == input }
   claim before report.render(found) {
@@ -54,7 +73,8 @@ fn calculate(input: [u8], start_name: Text?) -> Text {
     system.default_start()
   }
 
-  report.render(analysis.of(system, start))
+  found = analysis.of(system, start)
+  if target is some(nanos) { changes.render(fit.of(found, nanos)) } else { report.render(found) }
 }
 
 // Prints the place, in the form that editors follow, and then the line itself.
@@ -82,23 +102,30 @@ fn print(text: [u8]) -> u8 {
 fn main() -> u8 {
   // Once the file is read, all of it goes to `calculate`, along with any --from.
   claim after io.Reader.read_all(_, _) returned _ { calculate called }
-  claim before calculate(given, start_name) {
+  claim before calculate(given, start_name, _) {
     (any io.Reader.read_all(_, _) returned contents { given == contents })
       and any cli.read<Options>(_) returned chosen { start_name == chosen.start }
   }
 
   // A report is printed whole if the exit code is 0, and a mistake gets no report at all.
-  claim every calculate(_, _) returned text { result != 0 or io.printed() == text.bytes }
+  claim every calculate(_, _, _) returned text { result != 0 or io.printed() == text.bytes }
   claim if calculate failed _ { print never called and result != 0 }
   claim never uses Stdout except [print, cli.read, cli.report]
 
   options = cli.read<Options>("timeout-budget") catch e { return cli.report(e) }
+  target = parse_target(options.fit) catch _ {
+    return io.report(
+      2,
+      "timeout-budget: --fit needs a duration above 0, such as 250ms, 7s or 2m30s",
+    )
+  }
+
   file = options.file else return print(example_file)
   input = io.reader_or_stdin(file.path()).read_all() catch e {
     return io.report(2, "timeout-budget: {e}")
   }
 
-  text = calculate(input, options.start) catch e {
+  text = calculate(input, options.start, target) catch e {
     return match e {
       Problem(problem) => report_problem(file, input, problem)
       UnknownStart(start) => io.report(2, "timeout-budget: there's no service named {start.name}")

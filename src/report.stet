@@ -18,7 +18,7 @@ pub fn render(found: Analysis) -> Text {
 }
 
 // The names come from the file, and mustn't be able to control a terminal.
-fn printable(line: Str) -> Text { printf.replace_control_chars(line) + "\n" }
+pub fn printable(line: Str) -> Text { printf.replace_control_chars(line) + "\n" }
 
 fn report_lines(found: Analysis) -> List<Text> {
   claim ([wait_headline(found)] + request_headlines(found)).is_prefix_of(result)
