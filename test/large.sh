@@ -47,3 +47,26 @@ awk 'BEGIN {
 "$PROGRAM" tangled > out
 expect_line 'A request to s0 can wait up to 1s.'
 expect_line 'Up to 4,611,686,018,427,387,904 requests could land on s62, the deepest service.'
+
+# --fit hands a budget all the way down a chain of 100,000 services.
+awk 'BEGIN {
+  for (i = 0; i < 100000; i++) printf "service s%d\n  work 1ms\n  call s%d timeout 1h\n", i, i + 1
+  print "service s100000"
+}' > chain
+"$PROGRAM" chain --fit 2m > out
+expect_line '  line 300000: s99999 to s100000: timeout 1h -> 20s'
+expect_line 'A request to s0 can wait up to 2m.'
+
+# Each of 100,000 services has a billion retries to cut.
+awk 'BEGIN {
+  print "service api\n  parallel"
+  for (i = 0; i < 100000; i++) printf "    call s%d\n", i
+  for (i = 0; i < 100000; i++) printf "service s%d\n  call db timeout 1ms retries 1000000000\n", i
+  print "service db"
+}' > retried
+"$PROGRAM" retried --fit 1s > out
+expect_line '  line 300002: s99999 to db: retries 1000000000 -> 999'
+expect_line 'A request to api can wait up to 1s.'
+
+"$PROGRAM" tangled --fit 1s > out
+expect_line '  Nothing to change.'

@@ -22,6 +22,11 @@ printf 'service api\n  call db timeout 1m30s retries 1 pause 500µs\nservice db\
 expect_exit 0 "$PROGRAM" good
 expect_text out 'A request to api can wait up to 3m0.0005s.'
 
+cp good unchanged
+expect_exit 0 "$PROGRAM" good --fit 2m
+expect_text out '  line 2: api to db: retries 1 -> 0'
+cmp good unchanged
+
 expect_exit 3 sh -c '"$PROGRAM" good >&-'
 expect_text err 'the output is incomplete'
 
@@ -34,3 +39,6 @@ expect_text err 'no such file or folder'
 
 expect_exit 0 "$PROGRAM" --help
 expect_text out usage
+expect_text out '--fit DURATION'
+expect_text out 'one way to fit'
+expect_text out 'needs 800ms'
