@@ -38,6 +38,7 @@ pub fn of(take system: Topology, start: Size) -> Analysis {
 pub fn Analysis.reached_steps(self) -> List<Size> {
   claim every at in result { at < @reaches.size and @reaches[at] is not none }
   claim every at, found in @reaches { found is none or result.has(at) }
+  claim topology.are_in_file_order(@system.steps, result)
 
   @system.in_file_order().filter(at => @reaches[at] is not none)
 }

@@ -1,12 +1,32 @@
 // Cuts one call down to a share of the time.
 import ./durations { Bound, Nanos, longer, shorter }
-import ./policy { Attempts, Policy }
+import ./policy { Attempts, Policy, paused }
 
 // The two settings that --fit may lower.
 pub data Cut { timeout: Bound, attempts: Attempts }
 
 // `service_wait` is the called service's wait before any change.
 pub fn to_share(policy: Policy, service_wait: Bound, floor: Bound, share: Bound) -> Cut {
+  spec before = shorter(service_wait, policy.timeout)
+
+  // It keeps just the retries that fit.
+  claim result.attempts <= policy.attempts
+  claim every retry in 2..=policy.attempts {
+    (retry <= result.attempts) == fit_in(policy, retry, before, share)
+  }
+
+  // The timeout only changes if no attempt fits, and if that shortens the attempt.
+  claim result.timeout
+    == if not fit_in(policy, 1, before, share) and before.exceeds(longer(share, floor)) {
+      longer(share, floor)
+    } else {
+      policy.timeout
+    }
+
+  // No timeout goes up, and none is lowered below its floor.
+  claim not result.timeout.exceeds(policy.timeout)
+  claim result.timeout == policy.timeout or not floor.exceeds(result.timeout)
+
   whole = Cut { timeout: policy.timeout, attempts: policy.attempts }
   :at_most(time) = share else return whole
   attempt_time = shorter(service_wait, policy.timeout)
@@ -23,4 +43,10 @@ pub fn to_share(policy: Policy, service_wait: Bound, floor: Bound, share: Bound)
 pub fn Cut.time(self, policy: Policy, service_wait: Bound) -> Bound {
   :at_most(each) = shorter(service_wait, @timeout) else return :unlimited
   :at_most(Nanos.of(policy.time_through(@attempts, each)) else panic("the call's total fits"))
+}
+
+// Whether this many attempts fit in the share, with their pauses.
+spec fn fit_in(policy: Policy, attempts: Int, each: Bound, share: Bound) -> Bool {
+  :at_most(time) = share else return true
+  each is :at_most(nanos) and attempts * nanos + paused(policy.pauses, attempts) <= time
 }

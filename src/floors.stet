@@ -1,11 +1,14 @@
 // The least time that --fit can give each step, and the lines that no change can make fit.
+part proofs/floors
+
 import ./analysis { Analysis }
 import ./durations { Bound, Nanos, longer, millisecond, shorter, show }
 import ./limit { deadline_of, timeout_of }
 import ./policy { Policy }
 import ./problem { Problem }
+import ./runs { is_within, waited }
 import ./topology { Step, Topology }
-import ./waits { in_parallel, in_sequence }
+import ./waits { in_parallel, in_sequence, nanos_in }
 
 pub data Floor {
   time: Bound,  // It's :unlimited if it overflows, since it's then longer than any limit.
@@ -16,9 +19,20 @@ const default_need = 100 * millisecond
 
 // Returns a Floor for each of the system's steps.
 pub fn of(system: Topology) -> List<Floor> {
+  claim are_exact(system.steps, result)
+
   var floors = List<Floor>()
-  for step in system.steps {
+  for at, step in system.steps {
+    invariant floors.size == at
+    invariant every done, floor in floors { is_exact(system.steps, done, floor) }
+
     below = step.parts.map(part => floors[part])
+    proof each_part_floor(system, at, step.parts.size)
+    proof sum_is_exact(
+      below.map(floor => floor.time),
+      floors_of_parts(system.steps, at, step.parts.size),
+    )
+
     floors.push(Floor {
       time: least_time(step, below),
       has_unknown_time: is_unknown(step)
@@ -55,6 +69,11 @@ fn is_unknown(step: Step) -> Bool {
 
 // Fails with the first line on the request's way that can't be fitted.
 pub fn check(found: Analysis, floors: [Floor], target: Nanos) {
+  proved require are_exact(found.system.steps, floors)
+
+  claim fails == any at in 0..found.system.steps.size { is_unfittable(found, target, at) }
+  claim if fails Problem(problem) { is_first_unfittable(found, target, problem.line) }
+
   steps = found.system.steps
   callers = Set.of(steps.filter_map(step => if step.kind is :call(_, _) {
     copy step.service
@@ -62,7 +81,10 @@ pub fn check(found: Analysis, floors: [Floor], target: Nanos) {
     none
   }))
 
-  for at in found.reached_steps() {
+  reached = found.reached_steps()
+  for index, at in reached {
+    invariant every done in reached[..index] { not is_unfittable(found, target, done) }
+
     step = steps[at]
     floor = floors[at].time
     for setting in [timeout_of(step), deadline_of(step)] {
@@ -99,4 +121,96 @@ fn too_short(step: Step, floor: Bound, reason: Str) -> Problem {
   }
 
   Problem { line: step.line, message }
+}
+
+// A step's floor in nanoseconds, however large.
+pub spec fn floor_of(steps: [Step], at: Int) -> Int {
+  decreases (at, 1, 0)
+  claim result >= 0
+
+  step = steps.get(at) else return 0
+  below = floors_of_parts(steps, at, step.parts.size)
+  match step.kind {
+    :work(:at_most(nanos)) => nanos
+    :work(:unlimited) => 0
+    :service(_) | :sequence => below.sum()
+    :parallel => longest(below)
+    :call(_, policy) => {
+      needs = if policy.needs is some(nanos) {
+        nanos
+      } else if holds_unknown_time(steps, step.parts[0]) {
+        waited(100_000_000, policy.timeout)
+      } else {
+        0
+      }
+
+      max(max(1_000_000, needs), below[0])
+    }
+  }
+}
+
+// The floors of the step's first `count` parts.
+spec fn floors_of_parts(steps: [Step], at: Int, count: Int) -> [Int] {
+  require 0 <= at < steps.size, 0 <= count <= steps[at].parts.size
+  decreases (at, 0, count)
+  claim result.size == count and every floor in result { floor >= 0 }
+
+  if count == 0 { return [] }
+  part = steps[at].parts[count - 1]
+  floors_of_parts(steps, at, count - 1) + [if part < at { floor_of(steps, part) } else { 0 }]
+}
+
+spec fn longest(times: [Int]) -> Int {
+  claim result >= 0 and every time in times { time <= result }
+  claim result == 0 or times.has(result)
+
+  last = times.last() else return 0
+  max(longest(times[..times.size - 1]), last)
+}
+
+spec fn is_unknown_time(step: Step) -> Bool {
+  step.kind == :work(:unlimited) or (step.kind is :service(_) and step.parts.size == 0)
+}
+
+// The step is unknown time, or has some under it in its own service.
+pub spec fn holds_unknown_time(steps: [Step], at: Int) -> Bool {
+  decreases at
+
+  step = steps.get(at) else return false
+  is_unknown_time(step)
+    or (step.kind is not :call(_, _)
+      and any part in step.parts { part < at and holds_unknown_time(steps, part) })
+}
+
+spec fn is_exactly(time: Bound, nanos: Int) -> Bool {
+  if time is :at_most(given) { given == nanos } else { nanos > Int.max_value() }
+}
+
+spec fn is_exact(steps: [Step], at: Int, floor: Floor) -> Bool {
+  is_exactly(floor.time, floor_of(steps, at))
+    and floor.has_unknown_time == holds_unknown_time(steps, at)
+}
+
+pub spec fn are_exact(steps: [Step], floors: [Floor]) -> Bool {
+  floors.size == steps.size and every at, floor in floors { is_exact(steps, at, floor) }
+}
+
+// The request gets to the step, and it's one of the three kinds that can't be fitted.
+pub spec fn is_unfittable(found: Analysis, target: Int, at: Int) -> Bool {
+  steps = found.system.steps
+  step = steps.get(at) else return false
+  floor = floor_of(steps, at)
+  makes_calls = any other in steps { other.service == step.service and other.kind is :call(_, _) }
+  found.reaches[at] is not none
+    and (not is_within(floor, step.deadline)
+      or (step.kind is :call(_, policy) and not is_within(floor, policy.timeout))
+      or (at == found.start and floor > target)
+      or (is_unknown_time(step) and (step.service == steps[found.start].service or makes_calls)))
+}
+
+pub spec fn is_first_unfittable(found: Analysis, target: Int, line: Int) -> Bool {
+  (any at, step in found.system.steps { step.line == line and is_unfittable(found, target, at) })
+    and every at, step in found.system.steps {
+      if is_unfittable(found, target, at) { line <= step.line }
+    }
 }

@@ -158,6 +158,7 @@ pub fn Topology.find_service(self, name: Str) -> Size? {
 pub fn Topology.in_file_order(self) -> List<Size> {
   claim result.size == @steps.size and every at in 0..@steps.size { result.has(at) }
   claim every at in result { at < @steps.size }
+  claim are_in_file_order(@steps, result)
 
   List.filled_by(@steps.size, at => Size(at)).sorted_by(at => @steps[at].line)
 }
@@ -177,6 +178,14 @@ pub fn Topology.default_start(self) -> Size {
   order = @in_file_order()
   order.first_where(at => callers.has(@steps[at].service) and not called.has(@steps[at].service))
     else order[0]
+}
+
+pub spec fn are_in_file_order(steps: [Step], positions: [Size]) -> Bool {
+  (every at in positions { at < steps.size }) and every later in 0..positions.size {
+    every earlier in 0..later {
+      steps[positions[earlier]].line <= steps[positions[later]].line
+    }
+  }
 }
 
 spec fn are_parts_of(entry: Entry, services: Map<Text, Size>, parts: [Int]) -> Bool {

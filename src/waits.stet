@@ -126,7 +126,7 @@ pub spec fn is_never_too_long(steps: [Step], timings: [Timing]) -> Bool {
   }
 }
 
-spec fn nanos_in(bound: Bound) -> Int {
+pub spec fn nanos_in(bound: Bound) -> Int {
   if bound is :at_most(nanos) { nanos } else { 0 }
 }
 
