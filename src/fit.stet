@@ -1,10 +1,16 @@
 // Lowers timeouts and retries until a request fits in a given time.
 import ./analysis { Analysis }
+import ./blame { GiveUp, is_too_short }
+import ./cutoffs
 import ./cuts { Cut }
 import ./durations { Bound, Nanos, millisecond, shorter }
-import ./floors { Floor }
+import ./floors {
+  Floor, are_exact, floor_of, holds_unknown_time, is_first_unfittable, is_unfittable,
+}
 import ./policy { Policy }
 import ./problem { Problem }
+import ./runs { Loss, Run, can_be_lost, can_happen }
+import ./statement { Spelling }
 import ./topology { Step, Topology }
 import ./waits { in_parallel, in_sequence }
 
@@ -14,8 +20,22 @@ pub type Fit {
   pub readonly before: Analysis,
   pub readonly after: Analysis,
 }
+  claim @after.start == @before.start
+  claim are_only_lowered(@before.system.steps, @after.system.steps)
+  claim keeps_promises(@after, @target)
 
 pub fn of(take before: Analysis, target: Nanos) -> Fit {
+  claim if succeeds { result.before == old before and result.target == target }
+
+  // Nothing is refused but the first line that can't be fitted, or an overflow after the changes.
+  claim if fails Problem(problem) {
+    is_first_unfittable(old before, target, problem.line) or analysis.of failed _
+  }
+
+  claim if succeeds {
+    every at in 0..(old before).system.steps.size { not is_unfittable(old before, target, at) }
+  }
+
   least = floors.of(before.system)
   floors.check(before, least, target)
 
@@ -25,10 +45,34 @@ pub fn of(take before: Analysis, target: Nanos) -> Fit {
     fail Problem { ..problem, message: "{problem.message}, once --fit's changes are made" }
   }
 
+  if not is_fitted(after, target) { panic("the changes make the request fit") }
   Fit { target, before, after }
 }
 
+// Checks the answer with the report's own figures, so the promises don't rest on how it was found.
+fn is_fitted(found: Analysis, target: Nanos) -> Bool {
+  claim if result { keeps_promises(found, target) }
+
+  least = floors.of(found.system)
+  not found.timings[found.start].wait.exceeds(:at_most(target))
+    and cutoffs.find(found).is_empty()
+    and blame.give_ups(found).all(give_up => least[awaited(found, give_up)].has_unknown_time)
+}
+
+// A timeout waits for the service that's called, and a deadline for its own step.
+fn awaited(found: Analysis, give_up: GiveUp) -> Size {
+  if give_up.limit.setting is :timeout {
+    found.system.steps[give_up.at].parts[0]
+  } else {
+    give_up.at
+  }
+}
+
 fn lowered(before: Analysis, least: [Floor], target: Nanos) -> Topology {
+  proved require are_exact(before.system.steps, least)
+
+  claim are_only_lowered(before.system.steps, result.steps)
+
   var draft = Draft { before, floors: least, steps: before.system.steps }
 
   // A step comes after its parts, so this fits the innermost deadlines first.
@@ -54,6 +98,8 @@ fn lowered(before: Analysis, least: [Floor], target: Nanos) -> Topology {
 
 // The steps, with the cuts that have been made so far.
 type Draft { before: read Analysis, floors: [Floor], steps: List<Step> }
+  claim are_exact(@before.system.steps, @floors)
+  claim are_only_lowered(@before.system.steps, @steps)
 
 // If the step could overrun the budget, cuts all its calls to one share.
 fn Draft.fit(edit self, at: Size, budget: Bound) {
@@ -114,3 +160,54 @@ fn Draft.cut_at(self, call: Size, policy: Policy, share: Bound) -> Cut {
 }
 
 fn Draft.service_wait(self, call: Size) -> Bound { @before.timings[@steps[call].parts[0]].wait }
+
+// However the request goes, it ends in time, no retry is unfinished when a limit ends, and a limit
+// is only too short for unknown time.
+pub spec fn keeps_promises(found: Analysis, target: Int) -> Bool {
+  steps = found.system.steps
+  (every run: Run {
+    if can_happen(steps, found.start, run) { run.took <= target }
+  })
+    and (every loss: Loss {
+      loss.attempt == 1 or not can_be_lost(steps, found.start, loss)
+    })
+    and every give_up: GiveUp {
+      if is_too_short(found, give_up) {
+        holds_unknown_time(steps, match give_up.limit.setting {
+          :timeout => steps[give_up.at].parts[0]
+          :deadline => give_up.at
+        })
+      }
+    }
+}
+
+pub spec fn are_only_lowered(before: [Step], after: [Step]) -> Bool {
+  after.size == before.size
+    and every at, step in before { is_only_lowered(step, after[at], floor_of(before, at)) }
+}
+
+// Only a call's timeout and attempts may differ. Neither goes up, and a timeout that's lowered is
+// above 0, is at least the floor, and is no longer noted as a 0.
+spec fn is_only_lowered(before: Step, after: Step, floor: Int) -> Bool {
+  :call(name, was) = before.kind else return after == before
+  :call(new_name, now) = after.kind else return false
+  is_kept = now.timeout == was.timeout
+  new_name == name
+    and now.pauses == was.pauses
+    and now.needs == was.needs
+    and after.line == before.line
+    and after.deadline == before.deadline
+    and after.service == before.service
+    and after.depth == before.depth
+    and after.parts == before.parts
+    and after.spelling == Spelling {
+      ..before.spelling,
+      has_zero_timeout: is_kept and before.spelling.has_zero_timeout,
+    }
+    and now.attempts <= was.attempts
+    and (is_kept
+      or (now.timeout is :at_most(nanos)
+        and nanos > 0
+        and nanos >= floor
+        and was.timeout.exceeds(now.timeout)))
+}
