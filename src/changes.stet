@@ -5,6 +5,9 @@ import ./report { printable }
 import ./topology { Step }
 
 pub fn render(fitted: Fit) -> Text {
+  // It ends with the usual report on the changed system.
+  claim any report.render(found) returned text { found == fitted.after and result.ends_with(text) }
+
   list = ["TO FIT IN {show(fitted.target)}"] + change_lines(fitted) + [""]
   list.map(line => printable(line)).join("") + report.render(fitted.after)
 }

@@ -5,7 +5,7 @@
 import cli
 import io
 import printf
-import ./analysis
+import ./analysis { Analysis }
 import ./changes
 import ./durations { Nanos }
 import ./fit
@@ -37,6 +37,14 @@ data BadTarget {}
 
 // Go reads it, like the durations in the file.
 fn parse_target(option: Text?) -> Nanos? {
+  claim if succeeds {
+    if option is some(given) {
+      any durations.parse(text) returned nanos { text == given and result == nanos and nanos > 0 }
+    } else {
+      result is none
+    }
+  }
+
   nanos = durations.parse(try option) catch _ { fail BadTarget {} }
   if nanos == 0 { fail BadTarget {} }
   nanos
@@ -49,21 +57,17 @@ fn decode(input: [u8]) -> Str {
   fail Problem { line: index + 1, message: "this isn't UTF-8 text" }
 }
 
-fn calculate(input: [u8], start_name: Text?, target: Nanos? = none) -> Text {
-  // The report is about the system in the whole input, and all of the service that was asked for.
+fn analyze(input: [u8], start_name: Text?) -> Analysis {
+  // It's about the system in the whole input, and all of the service that was asked for.
   claim before topology.parse(text) { text.bytes == input }
-  claim before report.render(found) {
-    (any topology.parse(_) returned system { system == found.system })
-      and if start_name is some(name) {
-        found.system.steps[found.start].kind is :service(_)
-          and found.system.steps[found.start].service == name
-      } else {
-        any topology.Topology.default_start(_) returned start { start == found.start }
-      }
-  }
-
   claim if succeeds {
-    any report.render(_) returned text { text == result }
+    (any topology.parse(_) returned system { system == result.system })
+      and if start_name is some(name) {
+        result.system.steps[result.start].kind is :service(_)
+          and result.system.steps[result.start].service == name
+      } else {
+        any topology.Topology.default_start(_) returned start { start == result.start }
+      }
   }
 
   system = topology.parse(decode(input))
@@ -73,7 +77,29 @@ fn calculate(input: [u8], start_name: Text?, target: Nanos? = none) -> Text {
     system.default_start()
   }
 
-  found = analysis.of(system, start)
+  analysis.of(system, start)
+}
+
+fn calculate(input: [u8], start_name: Text?, target: Nanos? = none) -> Text {
+  claim before analyze(given, name) { given == input and name == start_name }
+
+  // Without --fit, the answer is the report on the system as it's written.
+  claim if succeeds and target is none {
+    any report.render(found) returned text {
+      text == result and any analyze(_, _) returned written { written == found }
+    }
+  }
+
+  // With it, that same system is fitted to the duration that was asked for.
+  claim if succeeds and target is some(nanos) {
+    any changes.render(fitted) returned text {
+      text == result
+        and fitted.target == nanos
+        and any analyze(_, _) returned written { written == fitted.before }
+    }
+  }
+
+  found = analyze(input, start_name)
   if target is some(nanos) { changes.render(fit.of(found, nanos)) } else { report.render(found) }
 }
 
@@ -100,11 +126,14 @@ fn print(text: [u8]) -> u8 {
 }
 
 fn main() -> u8 {
-  // Once the file is read, all of it goes to `calculate`, along with any --from.
+  // Once the file is read, all of it goes to `calculate`, along with any --from and --fit.
   claim after io.Reader.read_all(_, _) returned _ { calculate called }
-  claim before calculate(given, start_name, _) {
+  claim before calculate(given, start_name, target) {
     (any io.Reader.read_all(_, _) returned contents { given == contents })
-      and any cli.read<Options>(_) returned chosen { start_name == chosen.start }
+      and any cli.read<Options>(_) returned chosen {
+        start_name == chosen.start
+          and any parse_target(option) returned parsed { option == chosen.fit and target == parsed }
+      }
   }
 
   // A report is printed whole if the exit code is 0, and a mistake gets no report at all.
