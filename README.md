@@ -1,6 +1,6 @@
 # Timeout Budget Calculator
 
-Works out the longest that a request can wait through nested retries and timeouts. It shows the chain responsible, where a caller gives up before its dependencies finish, which retries could be cut off, and how many requests could land on the deepest service.
+Works out the longest that a request can wait through nested retries and timeouts. It shows the chain responsible, where a caller gives up before its dependencies finish, which retries could be cut off, and how many requests could land on the deepest service. With `--fit`, it says which timeouts and retries to lower.
 
 ## Run it
 Building needs Stet, Go and a C compiler. Keep the program beside the `.foreign` folder that's built with it.
@@ -10,6 +10,7 @@ stet release -o out/timeout-budget
 out/timeout-budget --example > /tmp/calls.txt   # then edit it to match your services
 out/timeout-budget /tmp/calls.txt
 out/timeout-budget /tmp/calls.txt --from orders
+out/timeout-budget /tmp/calls.txt --fit 7s
 ```
 
 The request starts at the first service that makes calls and that nobody calls, unless you give `--from`. A file named `-` is standard input.
@@ -48,6 +49,7 @@ service postgres                # with no steps, it may hang
 | `retries 2` or `attempts 3` | a call | These two mean the same. Without either, there's one attempt. |
 | `pause 100ms, 400ms` | a call | The pause before each retry in turn. The last one repeats. With jitter, write the longest. |
 | `deadline 10s` | any line | The limit for the whole step, with all its retries and pauses. |
+| `needs 800ms` | a call | The shortest timeout that it can live with. Only `--fit` uses it. |
 
 Durations are read by Go's `time.ParseDuration`. You can paste `timeout: 2s` or `timeout="2s"` as it is. A name is one word, even in quotes. A `#` starts a comment if it begins the line or follows a space, and isn't inside quotes.
 
@@ -82,7 +84,32 @@ A table of every level follows, with each step's wait and requests. A wait there
 - `2s cap`: nothing in the step limits it, but a caller above gives up within this time.
 - `unbounded`: on some path to the step, there's no limit above or below it.
 
-A bad or negative duration, a circular call or a total that overflows prints `FILE:LINE:` and what's wrong, and no report. The exit code is 0 for a report (even an unbounded one), 1 for a mistake in the file, 2 for a wrong option or an unreadable file, and 3 if the report couldn't be written. If a pipe is closed early, as by `| head`, it ends quietly with 141.
+A bad or negative duration, a circular call or a total that overflows prints `FILE:LINE:` and what's wrong, and no report. The exit code is 0 for a report (even an unbounded one), 1 for a mistake in the file or a line that can't be fitted, 2 for a wrong option or an unreadable file, and 3 if the report couldn't be written. If a pipe is closed early, as by `| head`, it ends quietly with 141.
+
+## What to set
+`--fit DURATION` lists timeouts and retries to lower, and then prints the usual report as if the file had those changes. The file itself is untouched. It works with `--from`, and only considers the services that the request gets to.
+
+```text
+TO FIT IN 1.5s
+  line 7: gateway to orders: timeout 3s -> 1.45s, retries 3 -> 0
+  line 18: orders to postgres: timeout 2s -> 1.43s, retries 2 -> 0
+
+A request to gateway can wait up to 1.5s.
+```
+
+With those changes, the request never waits longer than DURATION, no retry can be cut off, and a caller only gives up first on unknown time, which is `work unknown` or a service with no steps. Pauses, deadlines and work never change.
+
+**This is one way to fit, and not the only one.** It doesn't know which calls matter most. If it makes a timeout too short, steer it by adding `needs` to that call, and the other calls give up the time instead.
+
+- **Floors.** No timeout is lowered below its call's floor, which is the longest of 1ms, what it `needs`, and the called service's floor. Without `needs`, a call straight to a service with unknown time needs 100ms, or its timeout if that's shorter. Work's floor is its time, or 0 if that's unknown. Floors add up in sequence, and the longest counts in parallel.
+- **Budgets.** The starting service's budget is DURATION. Any other's is the shortest attempt, once cut, among the calls to it. An attempt takes its timeout or the called service's wait before any change, whichever is shorter.
+- **Shares.** If a service could overrun its budget, all its calls are cut to one share: the largest whole number of milliseconds that fits. So quick calls are left alone. Before that, each step or service with a deadline is fitted to it in the same way, innermost first.
+- **Cuts.** A call keeps as many attempts as fit in its share, with their pauses. If none fits, it keeps one, and its timeout becomes the longer of the share and its floor, provided that this shortens the attempt.
+
+These can't be fitted. The first such line is named, and there's no report:
+- a step whose timeout or deadline is shorter than its floor
+- a starting service whose floor is longer than DURATION
+- unknown time, except in a called service that makes no calls.
 
 ## What's proved, and what's tested
 The proofs begin with the lines as they were read and nested, and end with the report's figures, before they're laid out. [src/runs.stet](src/runs.stet) says what a system can do, and [src/routes.stet](src/routes.stet) what's above a step. The proofs are about calculations that finish, so they don't rule out a crash.
@@ -97,19 +124,26 @@ The proofs begin with the lines as they were read and nested, and end with the r
 - **The chain** runs from the start to a step with nothing under it, by the slowest step at each level. **The callers who give up** are exactly those on the request's way whose limit is shorter than what it covers.
 - **The report's figures are those that were worked out.** Its first line gives the wait for the request. A headline is made with the count of each deepest service that's called. A row is made for each step in the chain and each step that the request gets to, with its line and its wait, and for the table of every level, its requests. Putting those headlines and rows together is only tested.
 - **The report is about what you asked for.** The whole file goes to the reader, and every line that's read is linked. With `--from`, the request starts at that service, and not at a step inside it.
+- **`--fit` only lowers.** Nothing changes but calls' timeouts and attempts. Neither goes up, and no timeout is lowered to 0 or below its floor.
+- **Floors are exact, and a file with a line that can't be fitted is refused** at the first such line on the request's way. Fitting refuses nothing else, unless the changed system has an overflow.
+- **A call that's cut to a share** keeps just the retries that fit, and gets the timeout that's described above. Choosing the budgets and the shares is only tested.
+- **`--fit` works on the system and the duration that you gave,** and its output ends with the report on the changed system. The list of changes above that is only tested.
 - **Once a file is read,** an exit code of 0 means that the whole report was printed, and a mistake means that none of it was.
 
 ### Checked on every run
 Each step comes after all that it waits for, so a circular call can't be calculated even if the search for one missed it.
+
+Before `--fit` prints anything, it checks the changed system: the request can't wait longer than DURATION, no retry can be cut off, and a caller only gives up first on unknown time. It's proved that nothing else passes this check. That the changes always pass it is only tested, and if they didn't, the program would crash instead of printing them.
 
 ### Only tested
 On random systems, which are planned first and then written out in varied spellings, so that the tests don't rely on the program's reader:
 - Reading and nesting the lines, and choosing where the request starts without `--from`. Each step, retry and pause is compared with its plan. A line whose indentation is changed has to be nested as it looks, or be refused.
 - Refusing a bad or negative duration, an unknown service or a circular call, and the line that's named. These are planted at each step in turn.
 - The text that's printed: the layout of the headlines and tables, the "why" column, the sentences on who gives up and on retries, and the notes. They're compared with a model that plays out the plan attempt by attempt.
+- Which changes `--fit` chooses, and how it lists them. They're compared with a slow model that tries each share in turn. The report below the list is compared with the one for a file that has those edits.
 
 Writing a duration as text, such as `12.75s`, is tested by having Go read it back. The proofs about the report take it as given, along with the function that replaces control characters in each line.
 
 Every kind of white space is tried inside a line, and so is every short run of quotes and punctuation. None may hide a step or a setting.
 
-Examples test Go's parser and the code that calls it, the other mistakes in a file, the wording of errors, and the exit codes. A script runs the built program on 100,000 services.
+Examples test Go's parser and the code that calls it, the other mistakes in a file, the wording of errors, and the exit codes. A script runs the built program on 100,000 services, and with `--fit` on a billion retries in each.
