@@ -3,7 +3,7 @@
 ## Open questions
 Each is decided for now in the way that's given.
 
-- **Should `--fit` be refused if its changes make a total overflow in a service that the request never gets to?** That service may retry a call billions of times, which has no total while the call can hang, and too large a one once it can't. The changed file would be refused, so `--fit` is too, with that line (rule 4). The alternative is to print changes that leave the file unusable.
+- **What should `--round` do when rounding down would take a timeout to 0 or below its floor?** Rule 8 forbids that, and a timeout of 0 would mean no limit. So rounding stops at the floor, which may not be a multiple: with `--round 1s`, 1.544s becomes 1.2s for a call that `needs 1.2s`, and 900ms becomes 100ms for a call with the default need. The next multiple up would overrun the share. The alternatives are to leave such a timeout unrounded, or to refuse the file.
 
 ## Rules that must always hold
 1. The wait that I'm shown is never shorter than one that my system could produce, and it's no longer than the worst of them.
@@ -13,8 +13,9 @@ Each is decided for now in the way that's given.
 5. No more requests can land on a service than I'm told.
 6. I'm told of every retry that a deadline could cut off.
 7. With the changes from `--fit` made, my request never waits longer than the duration that I gave, no retry can be cut off, and a caller gives up first only on unknown time.
-8. `--fit` never raises a timeout or a retry count, and never lowers a timeout to 0 or below its floor.
+8. `--fit` never raises a timeout or a retry count, and never lowers a timeout to 0 or below its floor, even with `--round`.
 9. Without `--fit`, `needs` makes no difference to a report.
+10. The report below the list of changes is the one that I'd get by making those changes in my file.
 
 ## Other rules that a user would notice
 - A step that ends exactly at a limit fits within it.
@@ -35,3 +36,5 @@ Each is decided for now in the way that's given.
 - For `--fit`, unknown time is still unknown under a deadline.
 - A floor above Go's largest duration can't be written, so the first line that can't be fitted may give it as an overflow.
 - In the list of changes, a count has no commas, so that it can be copied into the file.
+- `--fit` is refused if its changes would make a total overflow, even in a service that the request never gets to. With `--round`, it's the rounded changes that count.
+- `--round` takes any duration above 0, even one that's under 1ms or longer than the duration to fit in.
