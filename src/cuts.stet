@@ -5,6 +5,9 @@ import ./policy { Attempts, Policy, paused }
 // The two settings that --fit may lower.
 pub data Cut { timeout: Bound, attempts: Attempts }
 
+// A lowered timeout is rounded to a multiple of this many nanoseconds, so 1 rounds nothing.
+pub type Rounding = Int where 1 <= it
+
 // `service_wait` is the called service's wait before any change.
 pub fn to_share(policy: Policy, service_wait: Bound, floor: Bound, share: Bound) -> Cut {
   spec before = shorter(service_wait, policy.timeout)
@@ -37,6 +40,14 @@ pub fn to_share(policy: Policy, service_wait: Bound, floor: Bound, share: Bound)
 
   lowered = longer(share, floor)
   Cut { timeout: if attempt_time.exceeds(lowered) { lowered } else { policy.timeout }, attempts: 1 }
+}
+
+// Rounds down a timeout that the cut has lowered. It stops at the floor, since the call can't live
+// with less, and a timeout of 0 would be read as no limit.
+pub fn Cut.rounded(self, policy: Policy, floor: Bound, rounding: Rounding) -> Cut {
+  if @timeout == policy.timeout { return self }
+  :at_most(nanos) = @timeout else panic("a lowered timeout is a limit")
+  Cut { ..self, timeout: longer(:at_most(nanos - nanos % rounding), floor) }
 }
 
 // How long the call takes once it's cut, with its pauses.

@@ -39,3 +39,25 @@ test "attempts aren't counted one at a time" {
     == 1_000_000_000_000
   expect to_share(most, :at_most(0), :at_most(5), :at_most(0)).attempts == most.attempts
 }
+
+fn round_thrice(share: Nanos, rounding: Rounding, floor: Nanos = 5) -> Cut {
+  cut_thrice(share, floor: floor).rounded(thrice, :at_most(floor), rounding)
+}
+
+test "a lowered timeout is rounded down to a multiple" {
+  for (share, rounding, timeout) in [(99, 30, 90), (90, 30, 90), (89, 30, 60), (89, 1, 89)] {
+    expect round_thrice(share, rounding) == Cut { timeout: :at_most(timeout), attempts: 1 }
+  }
+}
+
+test "a timeout that the cut left alone isn't rounded, even if retries were dropped" {
+  expect round_thrice(210, 30) == Cut { timeout: :at_most(100), attempts: 2 }
+  whole = Cut { timeout: :unlimited, attempts: 1 }
+  expect whole.rounded(Policy {}, :at_most(5), 30) == whole
+}
+
+test "rounding stops at the floor, and so never gets to 0" {
+  expect round_thrice(89, 30, floor: 60).timeout == :at_most(60)
+  expect round_thrice(each(0, 61, 89), 30, floor: 61).timeout == :at_most(61)
+  expect round_thrice(29, each(30, Int.max_value())).timeout == :at_most(5)
+}
