@@ -2,7 +2,7 @@
 import ./analysis { Analysis }
 import ./blame { GiveUp, is_too_short }
 import ./cutoffs
-import ./cuts { Cut }
+import ./cuts { Cut, Rounding }
 import ./durations { Bound, Nanos, millisecond, shorter }
 import ./floors {
   Floor, are_exact, floor_of, holds_unknown_time, is_first_unfittable, is_unfittable,
@@ -24,7 +24,7 @@ pub type Fit {
   claim are_only_lowered(@before.system.steps, @after.system.steps)
   claim keeps_promises(@after, @target)
 
-pub fn of(take before: Analysis, target: Nanos) -> Fit {
+pub fn of(take before: Analysis, target: Nanos, rounding: Rounding = 1) -> Fit {
   claim if succeeds { result.before == old before and result.target == target }
 
   // Nothing is refused but the first line that can't be fitted, or an overflow after the changes.
@@ -41,7 +41,7 @@ pub fn of(take before: Analysis, target: Nanos) -> Fit {
 
   // A service that the request never gets to may retry a call that could hang before. That total
   // had no limit, and now it has one that can overflow.
-  after = analysis.of(lowered(before, least, target), before.start) catch problem {
+  after = analysis.of(lowered(before, least, target, rounding), before.start) catch problem {
     fail Problem { ..problem, message: "{problem.message}, once --fit's changes are made" }
   }
 
@@ -68,12 +68,12 @@ fn awaited(found: Analysis, give_up: GiveUp) -> Size {
   }
 }
 
-fn lowered(before: Analysis, least: [Floor], target: Nanos) -> Topology {
+fn lowered(before: Analysis, least: [Floor], target: Nanos, rounding: Rounding) -> Topology {
   proved require are_exact(before.system.steps, least)
 
   claim are_only_lowered(before.system.steps, result.steps)
 
-  var draft = Draft { before, floors: least, steps: before.system.steps }
+  var draft = Draft { before, floors: least, rounding, steps: before.system.steps }
 
   // A step comes after its parts, so this fits the innermost deadlines first.
   for at, step in before.system.steps {
@@ -97,7 +97,7 @@ fn lowered(before: Analysis, least: [Floor], target: Nanos) -> Topology {
 }
 
 // The steps, with the cuts that have been made so far.
-type Draft { before: read Analysis, floors: [Floor], steps: List<Step> }
+type Draft { before: read Analysis, floors: [Floor], rounding: Rounding, steps: List<Step> }
   claim are_exact(@before.system.steps, @floors)
   claim are_only_lowered(@before.system.steps, @steps)
 
@@ -139,9 +139,10 @@ fn Draft.time_at(self, at: Size, share: Bound) -> Bound {
   }
 }
 
+// Rounding comes after the share is chosen, so the time that it frees is only used by later cuts.
 fn Draft.cut_calls(edit self, at: Size, share: Bound) {
   if @steps[at].kind is :call(_, policy) {
-    cut = @cut_at(at, policy, share)
+    cut = @cut_at(at, policy, share).rounded(policy, @floors[at].time, @rounding)
     apply(cut, edit @steps[at])
   } else {
     for part in @before.system.steps[at].parts { @cut_calls(part, share) }

@@ -2,15 +2,15 @@ import ./fit_model
 import ./model { as_bound }
 import ./plans { Plan, forever }
 
-fn fit_a(text: Str, target: Str) -> Fit {
+fn fit_a(text: Str, target: Str, round: Str = "1ns") -> Fit {
   system = topology.parse(text)
   start = system.find_service("a") else panic("there's an a")
-  of(analysis.of(system, start), durations.parse(target))
+  of(analysis.of(system, start), durations.parse(target), durations.parse(round))
 }
 
 // The attempts and the timeout of each call, in the file's order.
-fn settings(text: Str, target: Str) -> Text {
-  system = fit_a(text, target).after.system
+fn settings(text: Str, target: Str, round: Str = "1ns") -> Text {
+  system = fit_a(text, target, round).after.system
   system.in_file_order()
     .filter_map(at => {
       :call(_, policy) = system.steps[at].kind else return none
@@ -54,10 +54,51 @@ test "changes that make another service's total overflow are refused at its line
   expect fit_a(text, "7s") fails Problem { line: 2, .. }
 }
 
+test "the time that rounding frees isn't shared out again" {
+  text = "service a\n call b timeout 750ms attempts 3\n call b\nservice b"
+  expect settings(text, "3.4s") == "2 x 750ms, 1 x 1.9s"
+  expect settings(text, "3.4s", round: "1s") == "2 x 750ms, 1 x 1s"
+}
+
+test "a later cut starts from the rounded timeouts, and may round them again" {
+  text = "service a\n call b deadline 2.9s\n call b timeout 2.5s\nservice b"
+  expect settings(text, "4.5s") == "1 x 2.25s, 1 x 2.25s"
+  expect settings(text, "4.5s", round: "1s") == "1 x 2s, 1 x 2.5s"
+  expect settings(text, "3.9s", round: "1s") == "1 x 1s, 1 x 1s"
+}
+
+test "a called service's budget comes from the rounded timeout" {
+  text = "service a\n call b\nservice b\n call c timeout 600ms attempts 3\nservice c"
+  expect settings(text, "1.5s") == "1 x 1.5s, 2 x 600ms"
+  expect settings(text, "1.5s", round: "1s") == "1 x 1s, 1 x 600ms"
+}
+
+test "rounding leaves a call what it needs, and time for its service's work" {
+  for (rest, target, expected) in [
+    (" needs 1.2s\nservice b", "1.544s", "1 x 1.2s"),
+    (" needs 1.2s\nservice b", "2.544s", "1 x 2s"),
+    ("\nservice b", "900ms", "1 x 100ms"),
+    (" needs 0\nservice b", "900ms", "1 x 1ms"),
+    ("\nservice b\n work 1.2s\n call c\nservice c", "1.9s", "1 x 1.3s, 1 x 100ms"),
+  ] {
+    expect settings("service a\n call b" + rest, target, round: "1s") == expected
+  }
+}
+
+test "it's the rounded changes that mustn't make a total overflow" {
+  text = "service top\n call a retries 2000000000\nservice a\n call b\nservice b"
+  expect settings(text, "7s", round: "4s") == "2000000001 x none, 1 x 4s"
+  expect fit_a(text, "7s", round: "5s") fails Problem { line: 2, .. }
+}
+
+fn fitted_system(request: fit_model.Request) -> Topology {
+  of(model.analyze(request.plan), request.target, request.rounding else 1).after.system
+}
+
 test "every timeout and count is the model's" (seed: u64) {
-  request = fit_model.fittable_request(seed)
+  request = each(fit_model.fittable_request(seed), fit_model.rounded_request(seed))
   expected = fit_model.fitted(request)
-  for step in of(model.analyze(request.plan), request.target).after.system.steps {
+  for step in fitted_system(request).steps {
     :call(_, policy) = step.kind else continue
     expect policy.timeout == as_bound(expected.step(step.line).timeout)
     expect policy.attempts == expected.step(step.line).attempts
@@ -87,8 +128,8 @@ fn has_unknown_time(plan: Plan, line: Int) -> Bool {
 }
 
 test "played out with the changes, a request is in time, and only unknown time is cut" (seed: u64) {
-  request = fit_model.fittable_request(seed)
-  plan = with_settings(request.plan, of(model.analyze(request.plan), request.target).after.system)
+  request = each(fit_model.fittable_request(seed), fit_model.rounded_request(seed))
+  plan = with_settings(request.plan, fitted_system(request))
   visits = model.play(plan)
   for visit in visits {
     step = plan.step(visit.line)

@@ -7,7 +7,7 @@ import ./plans { Plan, Planned, forever }
 
 const ms = 1_000_000
 
-pub data Request { plan: Plan, target: Int }
+pub data Request { plan: Plan, target: Int, rounding: Int? = none }
 
 // The units are chosen so that times fall on and between whole milliseconds, and on both sides of
 // the default need.
@@ -71,7 +71,7 @@ pub fn refusal(request: Request) -> Refusal? {
 pub fn fitted(request: Request) -> Plan {
   plan = request.plan
   waits = Map.of(model.play(plan), visit => (visit.line, min(visit.took, forever)))
-  var fitting = Fitting { original: plan, waits, plan }
+  var fitting = Fitting { original: plan, waits, rounding: request.rounding, plan }
 
   // A service only calls those with higher numbers.
   services = plan.steps.keys().filter(line => plan.step(line).depth == 0 and is_reached(plan, line))
@@ -86,7 +86,7 @@ pub fn fitted(request: Request) -> Plan {
 }
 
 // `waits` has the wait, before any change, for each line that the request gets to.
-type Fitting { original: Plan, waits: Map<Int, Int>, plan: Plan }
+type Fitting { original: Plan, waits: Map<Int, Int>, rounding: Int?, plan: Plan }
 
 fn Fitting.attempt_time(self, call: Int) -> Int {
   step = @plan.step(call)
@@ -112,7 +112,16 @@ fn Fitting.fit(edit self, line: Int, budget: Int) {
     expect share >= 0
   }
 
-  for call in calls { @plan.steps[call] = @cut(call, share) }
+  for call in calls {
+    var step = @cut(call, share)
+    if @rounding is some(multiple) and step.timeout < @plan.step(call).timeout {
+      var rounded = 0
+      while rounded + multiple <= step.timeout { rounded += multiple }
+      step.timeout = max(rounded, floor(@original, call))
+    }
+
+    @plan.steps[call] = step
+  }
 }
 
 fn Fitting.calls_in(self, line: Int) -> List<Int> {
@@ -159,6 +168,13 @@ pub fn fittable_request(seed: u64) -> Request {
   var next = seed
   while refusal(random_request(next)) is not none { next = next +% 1 }
   random_request(next)
+}
+
+// The same request, with a --round that may be finer than a share, or coarser than its timeouts.
+pub fn rounded_request(seed: u64) -> Request {
+  var rng = random.new(seed +% 1)
+  rounding = [3 * ms / 10, ms, 10 * ms][rng.below(3)] * (1 + rng.below(8))
+  Request { ..fittable_request(seed), rounding }
 }
 
 pub fn list(plan: Plan, changed: Plan) -> Text {
