@@ -5,8 +5,10 @@ import ./policy { Attempts, Policy, paused }
 // The two settings that --fit may lower.
 pub data Cut { timeout: Bound, attempts: Attempts }
 
-// A lowered timeout is rounded to a multiple of this many nanoseconds, so 1 rounds nothing.
+// A lowered timeout is rounded to a multiple of this many nanoseconds.
 pub type Rounding = Int where 1 <= it
+
+pub const no_rounding: Rounding = 1
 
 // `service_wait` is the called service's wait before any change.
 pub fn to_share(policy: Policy, service_wait: Bound, floor: Bound, share: Bound) -> Cut {

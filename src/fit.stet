@@ -2,7 +2,7 @@
 import ./analysis { Analysis }
 import ./blame { GiveUp, is_too_short }
 import ./cutoffs
-import ./cuts { Cut, Rounding }
+import ./cuts { Cut, Rounding, no_rounding }
 import ./durations { Bound, Nanos, millisecond, shorter }
 import ./floors {
   Floor, are_exact, floor_of, holds_unknown_time, is_first_unfittable, is_unfittable,
@@ -24,7 +24,7 @@ pub type Fit {
   claim are_only_lowered(@before.system.steps, @after.system.steps)
   claim keeps_promises(@after, @target)
 
-pub fn of(take before: Analysis, target: Nanos, rounding: Rounding = 1) -> Fit {
+pub fn of(take before: Analysis, target: Nanos, rounding: Rounding = no_rounding) -> Fit {
   claim if succeeds { result.before == old before and result.target == target }
 
   // Nothing is refused but the first line that can't be fitted, or an overflow after the changes.

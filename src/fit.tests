@@ -92,7 +92,7 @@ test "it's the rounded changes that mustn't make a total overflow" {
 }
 
 fn fitted_system(request: fit_model.Request) -> Topology {
-  of(model.analyze(request.plan), request.target, request.rounding else 1).after.system
+  of(model.analyze(request.plan), request.target, request.rounding else no_rounding).after.system
 }
 
 test "every timeout and count is the model's" (seed: u64) {

@@ -1,4 +1,4 @@
-// timeout-budget FILE [--from SERVICE] [--fit DURATION]
+// timeout-budget FILE [--from SERVICE] [--fit DURATION [--round DURATION]]
 // timeout-budget --example
 //
 // Reads a description of which services call which, and prints how long a request can wait.
@@ -7,6 +7,7 @@ import io
 import printf
 import ./analysis { Analysis }
 import ./changes
+import ./cuts { Rounding, no_rounding }
 import ./durations { Nanos }
 import ./fit
 import ./problem { Problem }
@@ -19,24 +20,31 @@ import ./topology
 // The file isn't changed. The list is one way to fit, and not the only one. To steer it, add
 // "needs 800ms" to a call: that's the shortest timeout it can live with. Without that, a call to a
 // service with unknown time needs 100ms, or its timeout if that's shorter.
+//
+// With --round as well, each timeout that's lowered is rounded down to a multiple of that duration,
+// so with 100ms, 1.544s becomes 1.5s. Rounding stops at the least that the call and its service
+// need, even if that isn't a multiple. Other timeouts, pauses, deadlines and work aren't rounded.
 data Options {
   file: cli.FileOrDash?,  // which services call which, or - for standard input
   start: Text?,  // where the request starts, if not at the service that nobody calls
   fit: Text?,  // say what to lower, so that the request waits no longer than this, such as 7s
+  round: Text?,  // with --fit, round lowered timeouts down to a multiple of this, such as 100ms
   example: Bool,  // print a file to start from
-} where example == (file is none), "give either a FILE, or --example for one to start from"
+}
+  where example == (file is none), "give either a FILE, or --example for one to start from",
+    round is none or fit is not none, "--round only works with --fit"
 
 Options is cli.Cli {
-  file as "FILE", start as "--from SERVICE", fit as "--fit DURATION"
+  file as "FILE", start as "--from SERVICE", fit as "--fit DURATION", round as "--round DURATION"
 }
 
 const example_file: [u8] = embed "example.txt"
 
 data UnknownStart { name: Text }
-data BadTarget {}
+data BadDurationOption {}
 
 // Go reads it, like the durations in the file.
-fn parse_target(option: Text?) -> Nanos? {
+fn parse_duration_option(option: Text?) -> Nanos? {
   claim if succeeds {
     if option is some(given) {
       any durations.parse(text) returned nanos { text == given and result == nanos and nanos > 0 }
@@ -45,8 +53,8 @@ fn parse_target(option: Text?) -> Nanos? {
     }
   }
 
-  nanos = durations.parse(try option) catch _ { fail BadTarget {} }
-  if nanos == 0 { fail BadTarget {} }
+  nanos = durations.parse(try option) catch _ { fail BadDurationOption {} }
+  if nanos == 0 { fail BadDurationOption {} }
   nanos
 }
 
@@ -80,7 +88,12 @@ fn analyze(input: [u8], start_name: Text?) -> Analysis {
   analysis.of(system, start)
 }
 
-fn calculate(input: [u8], start_name: Text?, target: Nanos? = none) -> Text {
+fn calculate(
+  input: [u8],
+  start_name: Text?,
+  target: Nanos? = none,
+  rounding: Rounding = no_rounding,
+) -> Text {
   claim before analyze(given, name) { given == input and name == start_name }
 
   // Without --fit, the answer is the report on the system as it's written.
@@ -100,7 +113,11 @@ fn calculate(input: [u8], start_name: Text?, target: Nanos? = none) -> Text {
   }
 
   found = analyze(input, start_name)
-  if target is some(nanos) { changes.render(fit.of(found, nanos)) } else { report.render(found) }
+  if target is some(nanos) {
+    changes.render(fit.of(found, nanos, rounding))
+  } else {
+    report.render(found)
+  }
 }
 
 // Prints the place, in the form that editors follow, and then the line itself.
@@ -128,25 +145,30 @@ fn print(text: [u8]) -> u8 {
 fn main() -> u8 {
   // Once the file is read, all of it goes to `calculate`, along with any --from and --fit.
   claim after io.Reader.read_all(_, _) returned _ { calculate called }
-  claim before calculate(given, start_name, target) {
+  claim before calculate(given, start_name, target, _) {
     (any io.Reader.read_all(_, _) returned contents { given == contents })
       and any cli.read<Options>(_) returned chosen {
-        start_name == chosen.start
-          and any parse_target(option) returned parsed { option == chosen.fit and target == parsed }
+        start_name == chosen.start and any parse_duration_option(option) returned parsed {
+          option == chosen.fit and target == parsed
+        }
       }
   }
 
   // A report is printed whole if the exit code is 0, and a mistake gets no report at all.
-  claim every calculate(_, _, _) returned text { result != 0 or io.printed() == text.bytes }
+  claim every calculate(_, _, _, _) returned text { result != 0 or io.printed() == text.bytes }
   claim if calculate failed _ { print never called and result != 0 }
   claim never uses Stdout except [print, cli.read, cli.report]
 
   options = cli.read<Options>("timeout-budget") catch e { return cli.report(e) }
-  target = parse_target(options.fit) catch _ {
+  target = parse_duration_option(options.fit) catch _ {
     return io.report(
       2,
       "timeout-budget: --fit needs a duration above 0, such as 250ms, 7s or 2m30s",
     )
+  }
+
+  rounding = parse_duration_option(options.round) catch _ {
+    return io.report(2, "timeout-budget: --round needs a duration above 0, such as 100ms or 1s")
   }
 
   file = options.file else return print(example_file)
@@ -154,7 +176,7 @@ fn main() -> u8 {
     return io.report(2, "timeout-budget: {e}")
   }
 
-  text = calculate(input, options.start, target) catch e {
+  text = calculate(input, options.start, target, rounding else no_rounding) catch e {
     return match e {
       Problem(problem) => report_problem(file, input, problem)
       UnknownStart(start) => io.report(2, "timeout-budget: there's no service named {start.name}")

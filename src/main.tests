@@ -149,11 +149,11 @@ test "one more call is refused just when it closes a circle, and is then named" 
 }
 
 // Checks that the list is followed by the usual report on the file with those edits.
-fn expect_fit(text: Str, target: Str, list: [Str], edits: [(Str, Str)], from: Str = "") {
+fn expect_fit(text: Str, options: Str, list: [Str], edits: [(Str, Str)], from: Str = "") {
   var edited = copy text
   for (was, now) in edits { edited = edited.replace(was, now) }
   report = run_command("-{from}", input: edited).stdout
-  expect run_command("- --fit {target}{from}", input: text)
+  expect run_command("- --fit {options}{from}", input: text)
     == CommandResult { stdout: "{list.join("\n")}\n\n{report}" }
 }
 
@@ -284,6 +284,7 @@ test "a file that can't be fitted gets its line, and no report" with scenarios {
       result = run_command("- --fit {target}", input: input)
       expect result.exit_code == 1 and result.stdout == ""
       expect result.stderr.starts_with("standard input:{start}")
+      expect run_command("- --fit {target} --round 100ms", input: input) == result
     }
   )
 }
@@ -297,13 +298,115 @@ test "a duration to fit in has to be above 0, whatever is in the file" with scen
   )
 }
 
+test "--round rounds the timeouts at every level" with scenarios {
+  text = """
+    service gateway deadline 10s
+      call auth timeout 500ms
+      parallel
+        call orders timeout 3s retries 3 pause 100ms, 200ms, 400ms
+        call ads
+    service auth
+      work 50ms
+    service ads
+      work 800ms
+    service orders
+      work 20ms
+      call postgres timeout 2s retries 2 pause 100ms
+    service postgres
+    """
+
+  list = [
+    "TO FIT IN 1.5s",
+    "  line 4: gateway to orders: timeout 3s -> 1.4s, retries 3 -> 0",
+    "  line 12: orders to postgres: timeout 2s -> 1.3s, retries 2 -> 0",
+  ]
+  edits = [("3s retries 3", "1.4s retries 0"), ("2s retries 2", "1.3s retries 0")]
+  with_tool(() => expect_fit(text, "1.5s --round 100ms", list, edits))
+}
+
+test "--round leaves a timeout that wasn't lowered, even if its retries were" with scenarios {
+  text = """
+    service shop
+      call cache timeout 750ms retries 1
+      call search timeout 1250ms attempts 6
+      call bank timeout 30s
+      call mail
+    service cache
+    service search
+    service bank
+    service mail
+    """
+
+  list = [
+    "TO FIT IN 12s",
+    "  line 3: shop to search: attempts 6 -> 2",
+    "  line 4: shop to bank: timeout 30s -> 3s",
+    "  line 5: shop to mail: timeout none -> 3s",
+  ]
+  edits = [("attempts 6", "attempts 2"), ("30s", "3s"), ("call mail", "call mail timeout 3s")]
+  with_tool(() => expect_fit(text, "12s --round 1s", list, edits))
+}
+
+test "--round leaves deadlines, and a later cut uses the time that it freed" with scenarios {
+  text = """
+    service api
+      sequence deadline 1250ms
+        call users timeout 5s
+      call feed timeout 5s
+    service users
+    service feed
+    """
+
+  list = [
+    "TO FIT IN 4s",
+    "  line 3: api to users: timeout 5s -> 1s",
+    "  line 4: api to feed: timeout 5s -> 3s",
+  ]
+  edits = [("users timeout 5s", "users timeout 1s"), ("feed timeout 5s", "feed timeout 3s")]
+  with_tool(() => expect_fit(text, "4s --round 500ms", list, edits))
+}
+
+test "--round changes nothing in a system that already fits" with scenarios {
+  text = """
+    service web
+      call api timeout 1s
+    service api
+      work 15ms
+      call db timeout 1234ms retries 1 pause 25ms
+    service db
+    """
+
+  list = ["TO FIT IN 3s", "  Nothing to change."]
+  with_tool(() => expect_fit(text, "3s --round 1s", list, [], from: " --from api"))
+}
+
+test "--round never suggests a timeout of 0, which would mean no limit" with scenarios {
+  text = "service api\n  call db timeout 5s\nservice db\n"
+  list = ["TO FIT IN 900ms", "  line 2: api to db: timeout 5s -> 100ms"]
+  with_tool(() => expect_fit(text, "900ms --round 1s", list, [("5s", "100ms")]))
+}
+
+test "--round needs --fit and a duration above 0, whatever is in the file" with scenarios {
+  file = each("bad", "-")
+  with_tool(() => {
+    values = [" 0", " 0.1ns", " -1s", "=-0", " 7", " 1d", " none", " 2562048h", "=", ""]
+    for options in values.map(value => "--fit 2s --round{value}") + ["--round 100ms"] {
+      result = run_command("{file} {options}", input: example_file)
+      expect result.exit_code == 2 and result.stdout == ""
+      expect result.stderr.lines()[0].contains("--round")
+    }
+  })
+}
+
 test "a random system's list is the model's, and its report is the edited file's" (seed: u64) {
-  request = fit_model.fittable_request(seed)
+  request = each(fit_model.fittable_request(seed), fit_model.rounded_request(seed))
+  rounding = request.rounding else no_rounding
   fitted = fit_model.fitted(request)
   edited = fit_model.edited_text(request.plan, fitted)
   title = "TO FIT IN {durations.show(request.target)}"
   report = calculate(edited, "s0")
-  expect calculate(request.plan.text(), "s0", request.target)
+  expect calculate(request.plan.text(), "s0", request.target, rounding)
     == "{title}\n{fit_model.list(request.plan, fitted)}\n{report}"
-  expect calculate(edited, "s0", request.target) == "{title}\n  Nothing to change.\n\n{report}"
+  expect calculate(edited, "s0", request.target, rounding)
+    == "{title}\n  Nothing to change.\n\n{report}"
 }

@@ -27,6 +27,9 @@ expect_exit 0 "$PROGRAM" good --fit 2m
 expect_text out '  line 2: api to db: retries 1 -> 0'
 cmp good unchanged
 
+expect_exit 0 "$PROGRAM" good --fit 1m29s --round 1m
+expect_text out '  line 2: api to db: timeout 1m30s -> 1m, retries 1 -> 0'
+
 expect_exit 3 sh -c '"$PROGRAM" good >&-'
 expect_text err 'the output is incomplete'
 
@@ -42,3 +45,5 @@ expect_text out usage
 expect_text out '--fit DURATION'
 expect_text out 'one way to fit'
 expect_text out 'needs 800ms'
+expect_text out '--round DURATION'
+expect_text out 'rounded down'
