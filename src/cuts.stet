@@ -47,6 +47,22 @@ pub fn to_share(policy: Policy, service_wait: Bound, floor: Bound, share: Bound)
 // Rounds down a timeout that the cut has lowered. It stops at the floor, since the call can't live
 // with less, and a timeout of 0 would be read as no limit.
 pub fn Cut.rounded(self, policy: Policy, floor: Bound, rounding: Rounding) -> Cut {
+  claim result.attempts == @attempts
+  claim if @timeout == policy.timeout { result == self }
+
+  // A lowered timeout becomes the last multiple that it reaches, or the floor if that's longer.
+  claim if @timeout != policy.timeout and @timeout is :at_most(nanos) {
+    result.timeout == longer(:at_most(nanos / rounding * rounding), floor)
+  }
+
+  // If the cut kept to the floor, rounding neither goes below it nor overruns the share.
+  claim if not floor.exceeds(@timeout) {
+    not floor.exceeds(result.timeout) and not result.timeout.exceeds(@timeout)
+  }
+
+  // Without --round, the cut stands.
+  claim if rounding == no_rounding and not floor.exceeds(@timeout) { result == self }
+
   if @timeout == policy.timeout { return self }
   :at_most(nanos) = @timeout else panic("a lowered timeout is a limit")
   Cut { ..self, timeout: longer(:at_most(nanos - nanos % rounding), floor) }

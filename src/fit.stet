@@ -17,15 +17,19 @@ import ./waits { in_parallel, in_sequence }
 // A step has the same position before and after.
 pub type Fit {
   pub readonly target: Nanos,
+  pub readonly rounding: Rounding,
   pub readonly before: Analysis,
   pub readonly after: Analysis,
 }
   claim @after.start == @before.start
   claim are_only_lowered(@before.system.steps, @after.system.steps)
+  claim are_round(@before.system.steps, @after.system.steps, @rounding)
   claim keeps_promises(@after, @target)
 
 pub fn of(take before: Analysis, target: Nanos, rounding: Rounding = no_rounding) -> Fit {
-  claim if succeeds { result.before == old before and result.target == target }
+  claim if succeeds {
+    result.before == old before and result.target == target and result.rounding == rounding
+  }
 
   // Nothing is refused but the first line that can't be fitted, or an overflow after the changes.
   claim if fails Problem(problem) {
@@ -46,7 +50,7 @@ pub fn of(take before: Analysis, target: Nanos, rounding: Rounding = no_rounding
   }
 
   if not is_fitted(after, target) { panic("the changes make the request fit") }
-  Fit { target, before, after }
+  Fit { target, rounding, before, after }
 }
 
 // Checks the answer with the report's own figures, so the promises don't rest on how it was found.
@@ -72,6 +76,7 @@ fn lowered(before: Analysis, least: [Floor], target: Nanos, rounding: Rounding) 
   proved require are_exact(before.system.steps, least)
 
   claim are_only_lowered(before.system.steps, result.steps)
+  claim are_round(before.system.steps, result.steps, rounding)
 
   var draft = Draft { before, floors: least, rounding, steps: before.system.steps }
 
@@ -100,6 +105,7 @@ fn lowered(before: Analysis, least: [Floor], target: Nanos, rounding: Rounding) 
 type Draft { before: read Analysis, floors: [Floor], rounding: Rounding, steps: List<Step> }
   claim are_exact(@before.system.steps, @floors)
   claim are_only_lowered(@before.system.steps, @steps)
+  claim are_round(@before.system.steps, @steps, @rounding)
 
 // If the step could overrun the budget, cuts all its calls to one share.
 fn Draft.fit(edit self, at: Size, budget: Bound) {
@@ -211,4 +217,16 @@ spec fn is_only_lowered(before: Step, after: Step, floor: Int) -> Bool {
         and nanos > 0
         and nanos >= floor
         and was.timeout.exceeds(now.timeout)))
+}
+
+// Each timeout that has changed is a whole multiple, unless it's at its floor.
+pub spec fn are_round(before: [Step], after: [Step], rounding: Rounding) -> Bool {
+  after.size == before.size
+    and every at, step in before { is_round(step, after[at], floor_of(before, at), rounding) }
+}
+
+spec fn is_round(before: Step, after: Step, floor: Int, rounding: Rounding) -> Bool {
+  (:call(_, was), :call(_, now)) = (before.kind, after.kind) else return true
+  now.timeout == was.timeout
+    or (now.timeout is :at_most(nanos) and (nanos % rounding == 0 or nanos == floor))
 }

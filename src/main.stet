@@ -103,11 +103,13 @@ fn calculate(
     }
   }
 
-  // With it, that same system is fitted to the duration that was asked for.
+  // With it, that same system is fitted to the duration, and with the rounding, that were asked
+  // for.
   claim if succeeds and target is some(nanos) {
     any changes.render(fitted) returned text {
       text == result
         and fitted.target == nanos
+        and fitted.rounding == rounding
         and any analyze(_, _) returned written { written == fitted.before }
     }
   }
@@ -143,14 +145,18 @@ fn print(text: [u8]) -> u8 {
 }
 
 fn main() -> u8 {
-  // Once the file is read, all of it goes to `calculate`, along with any --from and --fit.
+  // Once the file is read, all of it goes to `calculate`, along with any --from, --fit and --round.
   claim after io.Reader.read_all(_, _) returned _ { calculate called }
-  claim before calculate(given, start_name, target, _) {
+  claim before calculate(given, start_name, target, rounding) {
     (any io.Reader.read_all(_, _) returned contents { given == contents })
       and any cli.read<Options>(_) returned chosen {
-        start_name == chosen.start and any parse_duration_option(option) returned parsed {
-          option == chosen.fit and target == parsed
-        }
+        start_name == chosen.start
+          and (any parse_duration_option(option) returned parsed {
+            option == chosen.fit and target == parsed
+          })
+          and any parse_duration_option(option) returned parsed {
+            option == chosen.round and rounding == (parsed else no_rounding)
+          }
       }
   }
 
