@@ -57,6 +57,11 @@ awk 'BEGIN {
 expect_line '  line 300000: s99999 to s100000: timeout 1h -> 20s'
 expect_line 'A request to s0 can wait up to 2m.'
 
+# With --round, each budget comes from the rounded timeout above it, so they fall by 2ms a level.
+"$PROGRAM" chain --fit 4m --round 2ms > out
+expect_line '  line 300000: s99999 to s100000: timeout 1h -> 40s'
+expect_line 'A request to s0 can wait up to 2m20s.'
+
 # Each of 100,000 services has a billion retries to cut.
 awk 'BEGIN {
   print "service api\n  parallel"
