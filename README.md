@@ -11,6 +11,7 @@ out/timeout-budget --example > /tmp/calls.txt   # then edit it to match your ser
 out/timeout-budget /tmp/calls.txt
 out/timeout-budget /tmp/calls.txt --from orders
 out/timeout-budget /tmp/calls.txt --fit 7s
+out/timeout-budget /tmp/calls.txt --fit 1.5s --round 100ms
 ```
 
 The request starts at the first service that makes calls and that nobody calls, unless you give `--from`. A file named `-` is standard input.
@@ -111,6 +112,21 @@ These can't be fitted. The first such line is named, and there's no report:
 - a starting service whose floor is longer than DURATION
 - unknown time, except in a called service that makes no calls.
 
+### Round timeouts
+Add `--round DURATION` to have each lowered timeout rounded down to a whole multiple of that duration. It has to be above 0, and only works with `--fit`. With `--fit 1.5s --round 100ms`, the list above becomes:
+
+```text
+TO FIT IN 1.5s
+  line 7: gateway to orders: timeout 3s -> 1.4s, retries 3 -> 0
+  line 18: orders to postgres: timeout 2s -> 1.3s, retries 2 -> 0
+
+A request to gateway can wait up to 1.37s.
+```
+
+- **Each share is chosen, and each cut is made, before rounding.** That cut isn't made again to use up the time that's freed. Later cuts and the called services' budgets start from the rounded timeouts.
+- **Only lowered timeouts are rounded.** One that fitting leaves alone stays as it is, even if that call's retries change. So do pauses, deadlines and work.
+- **Rounding stops at the call's floor,** even if that isn't a multiple. With `--round 1s`, 1.544s becomes 1.2s for a call that `needs 1.2s`, and 900ms becomes the call's floor and not 0, which would mean no limit. If that's too short, round more finely or raise the call's `needs`.
+
 ## What's proved, and what's tested
 The proofs begin with the lines as they were read and nested, and end with the report's figures, before they're laid out. [src/runs.stet](src/runs.stet) says what a system can do, and [src/routes.stet](src/routes.stet) what's above a step. The proofs are about calculations that finish, so they don't rule out a crash.
 
@@ -124,10 +140,11 @@ The proofs begin with the lines as they were read and nested, and end with the r
 - **The chain** runs from the start to a step with nothing under it, by the slowest step at each level. **The callers who give up** are exactly those on the request's way whose limit is shorter than what it covers.
 - **The report's figures are those that were worked out.** Its first line gives the wait for the request. A headline is made with the count of each deepest service that's called. A row is made for each step in the chain and each step that the request gets to, with its line and its wait, and for the table of every level, its requests. Putting those headlines and rows together is only tested.
 - **The report is about what you asked for.** The whole file goes to the reader, and every line that's read is linked. With `--from`, the request starts at that service, and not at a step inside it.
-- **`--fit` only lowers.** Nothing changes but calls' timeouts and attempts. Neither goes up, and no timeout is lowered to 0 or below its floor.
+- **`--fit` only lowers.** Nothing changes but calls' timeouts and attempts. Neither goes up, and no timeout is lowered to 0 or below its floor, with or without `--round`.
 - **Floors are exact, and a file with a line that can't be fitted is refused** at the first such line on the request's way. Fitting refuses nothing else, unless the changed system has an overflow.
 - **A call that's cut to a share** keeps just the retries that fit, and gets the timeout that's described above. Choosing the budgets and the shares is only tested.
-- **`--fit` works on the system and the duration that you gave,** and its output ends with the report on the changed system. The list of changes above that is only tested.
+- **With `--round`, every timeout that changes is a whole multiple, or is its call's floor.** Rounding a cut gives the nearest multiple at or below the timeout that it lowered, or the floor if that's longer, and changes nothing else. Without `--round`, it leaves the cut as it is. That shares are chosen before rounding, and that fitting carries on from the rounded timeouts, is only tested.
+- **`--fit` works on the system, the duration and the rounding that you gave,** and its output ends with the report on the changed system. The list of changes above that is only tested.
 - **Once a file is read,** an exit code of 0 means that the whole report was printed, and a mistake means that none of it was.
 
 ### Checked on every run
@@ -140,10 +157,10 @@ On random systems, which are planned first and then written out in varied spelli
 - Reading and nesting the lines, and choosing where the request starts without `--from`. Each step, retry and pause is compared with its plan. A line whose indentation is changed has to be nested as it looks, or be refused.
 - Refusing a bad or negative duration, an unknown service or a circular call, and the line that's named. These are planted at each step in turn.
 - The text that's printed: the layout of the headlines and tables, the "why" column, the sentences on who gives up and on retries, and the notes. They're compared with a model that plays out the plan attempt by attempt.
-- Which changes `--fit` chooses, and how it lists them. They're compared with a slow model that tries each share in turn. The report below the list is compared with the one for a file that has those edits.
+- Which changes `--fit` chooses, with and without `--round`, and how it lists them. They're compared with a slow model that tries each share in turn. The report below the list is compared with the one for a file that has those edits.
 
 Writing a duration as text, such as `12.75s`, is tested by having Go read it back. The proofs about the report take it as given, along with the function that replaces control characters in each line.
 
 Every kind of white space is tried inside a line, and so is every short run of quotes and punctuation. None may hide a step or a setting.
 
-Examples test Go's parser and the code that calls it, the other mistakes in a file, the wording of errors, and the exit codes. A script runs the built program on 100,000 services, and with `--fit` on a billion retries in each.
+Examples test Go's parser and the code that calls it, the other mistakes in a file, the wording of errors, and the exit codes. A script runs the built program on 100,000 services, with `--fit` on a billion retries in each, and with `--round` on a chain of them.
