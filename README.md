@@ -128,35 +128,40 @@ A request to gateway can wait up to 1.37s.
 - **Rounding stops at the call's floor,** even if that isn't a multiple. With `--round 1s`, 1.544s becomes 1.2s for a call that `needs 1.2s`, and 900ms becomes the call's floor and not 0, which would mean no limit. If that's too short, round more finely or raise the call's `needs`.
 
 ## What's proved, and what's tested
-The proofs begin with the lines as they were read and nested, and end with the report's figures, before they're laid out. [src/runs.stet](src/runs.stet) says what a system can do, and [src/routes.stet](src/routes.stet) what's above a step. The proofs are about calculations that finish, so they don't rule out a crash.
+The proofs cover the calculation. They begin once the file's lines have been read and nested, and end with the report's figures. Reading the lines and laying out the report are only tested, and the proofs don't rule out a crash. [src/runs.stet](src/runs.stet) says what a system can do, and [src/routes.stet](src/routes.stet) what's above a step.
 
 ### Proved
-- **No step is lost in linking.** Each line becomes a step with the same settings and the same steps under it, and each call leads to the service that it names.
+- **No step that's read is lost.** Each keeps its settings and the steps under it, and each call leads to the service that it names.
 - **No wait is too short or too long.** However its attempts go, a step finishes within its wait, and it can really take that long. The wait is the exact sum of a sequence, the slowest of parallel steps, or a call's attempts and pauses, cut to any deadline.
-- **A wait is called unbounded** exactly when the step can hang and some path to it has no limit. A cap is the shortest limit on the most patient path.
-- **No more requests can land on a service than its count.** The count is exact: attempts multiply along a path, and paths add up. The deepest services are those with the most calls on a path to them.
-- **An overflow is real.** A wait or a count that doesn't fit is refused, with the line of a total that doesn't fit, and the calculation refuses nothing else.
-- **Every retry that a limit could cut off is found.** The time that's left for its call is the least on any path, and the attempts that are found are just those that overrun it. A retry is only put down to a caller's retry if it's safe without one.
-- **The chain** runs from the start to a step with nothing under it, by the slowest step at each level. **The callers who give up** are exactly those on the request's way whose limit is shorter than what it covers.
-- **The report's figures are those that were worked out.** Its first line gives the wait for the request. A headline is made with the count of each deepest service that's called. A row is made for each step in the chain and each step that the request gets to, with its line and its wait, and for the table of every level, its requests. Putting those headlines and rows together is only tested.
-- **The report is about what you asked for.** The whole file goes to the reader, and every line that's read is linked. With `--from`, the request starts at that service, and not at a step inside it.
-- **`--fit` only lowers.** Nothing changes but calls' timeouts and attempts. Neither goes up, and no timeout is lowered to 0 or below its floor, with or without `--round`.
-- **Floors are exact, and a file with a line that can't be fitted is refused** at the first such line on the request's way. Fitting refuses nothing else, unless the changed system has an overflow.
-- **A call that's cut to a share** keeps just the retries that fit, and gets the timeout that's described above. Choosing the budgets and the shares is only tested.
-- **With `--round`, every timeout that changes is a whole multiple, or is its call's floor.** Rounding a cut gives the nearest multiple at or below the timeout that it lowered, or the floor if that's longer, and changes nothing else. Without `--round`, it leaves the cut as it is. That shares are chosen before rounding, and that fitting carries on from the rounded timeouts, is only tested.
-- **`--fit` works on the system, the duration and the rounding that you gave,** and its output ends with the report on the changed system. The list of changes above that is only tested.
+- **A wait is called unbounded** exactly when the step can hang and some path to it has no limit. If every path has a limit, its cap is the longest that any of them would wait, going by each path's shortest limit.
+- **No more requests can land on a service than its count.** The count is exact if every retry is sent: attempts multiply along a path, and paths add up. The deepest services are those with the most calls on a path to them.
+- **A wait or a count that overflows is refused,** with the line of a total that's too large. The calculation refuses nothing else.
+- **Every retry that a limit could cut off is found.** Those found are just the attempts that overrun the least time that their call can be left. One is only marked "if a caller above retries" when it's safe otherwise.
+- **The chain** runs from the start to a step with nothing under it, by the slowest step at each level.
+- **The callers who give up** are exactly those on the request's way whose limit is shorter than what it covers.
+- **The report's figures are those that were worked out:** the wait in its first line, the count for each deepest service, and the line number, wait and requests in each row of the tables.
+- **The report is about what you asked for.** The whole file is read, and with `--from`, the request starts at that service.
 - **Once a file is read,** an exit code of 0 means that the whole report was printed, and a mistake means that none of it was.
+
+With `--fit`:
+- **It works on the system, the duration and the rounding that you gave,** and its output ends with the report on the changed system.
+- **It only lowers.** Nothing changes but calls' timeouts and attempts. Neither goes up, and no timeout is lowered to 0 or below its floor, with or without `--round`.
+- **Floors are exact, and a file that can't be fitted is refused** at the first line on the request's way that can't be. Fitting refuses nothing else, unless the changed system has an overflow.
+- **With `--round`, every timeout that changes is a whole multiple, or is its call's floor.**
+- **The arithmetic for one call is right.** Given a share, a cut keeps just the retries that fit, and gives the timeout that's described above. Rounding takes a lowered timeout down to the nearest multiple, or to the floor if that's longer, and changes nothing else.
+
+It isn't proved that `--fit` lowers no more than its rules say. Choosing the budgets and shares, applying that arithmetic to each call, and carrying on from the rounded timeouts are only tested, and so is the printed list of changes.
 
 ### Checked on every run
 Each step comes after all that it waits for, so a circular call can't be calculated even if the search for one missed it.
 
-Before `--fit` prints anything, it checks the changed system: the request can't wait longer than DURATION, no retry can be cut off, and a caller only gives up first on unknown time. It's proved that nothing else passes this check. That the changes always pass it is only tested, and if they didn't, the program would crash instead of printing them.
+Before `--fit` prints anything, it checks the changed system: the request can't wait longer than DURATION, no retry can be cut off, and a caller only gives up first on unknown time. It's proved that a system that passes the check keeps those three promises. That the changes always pass is only tested, and if they didn't, the program would crash instead of printing them.
 
 ### Only tested
 On random systems, which are planned first and then written out in varied spellings, so that the tests don't rely on the program's reader:
 - Reading and nesting the lines, and choosing where the request starts without `--from`. Each step, retry and pause is compared with its plan. A line whose indentation is changed has to be nested as it looks, or be refused.
 - Refusing a bad or negative duration, an unknown service or a circular call, and the line that's named. These are planted at each step in turn.
-- The text that's printed: the layout of the headlines and tables, the "why" column, the sentences on who gives up and on retries, and the notes. They're compared with a model that plays out the plan attempt by attempt.
+- The text that's printed: putting the headlines and tables together, the "why" column, the sentences on who gives up and on retries, and the notes. They're compared with a model that plays out the plan attempt by attempt.
 - Which changes `--fit` chooses, with and without `--round`, and how it lists them. They're compared with a slow model that tries each share in turn. The report below the list is compared with the one for a file that has those edits.
 
 Writing a duration as text, such as `12.75s`, is tested by having Go read it back. The proofs about the report take it as given, along with the function that replaces control characters in each line.
