@@ -386,6 +386,42 @@ test "--round never suggests a timeout of 0, which would mean no limit" with sce
   with_tool(() => expect_fit(text, "900ms --round 1s", list, [("5s", "100ms")]))
 }
 
+test "--round leaves a cut as it is if rounding would take it below its floor" with scenarios {
+  text = "service api\n  call db timeout 5s\n  call cache timeout 5s\nservice db\nservice cache\n"
+  list = [
+    "TO FIT IN 1.9s",
+    "  line 2: api to db: timeout 5s -> 950ms",
+    "  line 3: api to cache: timeout 5s -> 950ms",
+  ]
+  with_tool(() => expect_fit(text, "1.9s --round 1s", list, [("5s", "950ms")]))
+}
+
+test "--round may land on a floor, and fitting carries on from an unrounded cut" with scenarios {
+  text = """
+    service shop
+      call bank timeout 5s needs 1.2s
+      call mail timeout 5s needs 1s
+    service bank
+      work 600ms
+      call db timeout 5s
+    service mail
+    service db
+    """
+
+  list = [
+    "TO FIT IN 3.088s",
+    "  line 2: shop to bank: timeout 5s -> 1.544s",
+    "  line 3: shop to mail: timeout 5s -> 1s",
+    "  line 6: bank to db: timeout 5s -> 944ms",
+  ]
+  edits = [
+    ("bank timeout 5s", "bank timeout 1.544s"),
+    ("mail timeout 5s", "mail timeout 1s"),
+    ("db timeout 5s", "db timeout 944ms"),
+  ]
+  with_tool(() => expect_fit(text, "3.088s --round 1s", list, edits))
+}
+
 test "--round needs --fit and a duration above 0, whatever is in the file" with scenarios {
   file = each("bad", "-")
   with_tool(() => {
