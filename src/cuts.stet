@@ -50,6 +50,9 @@ pub fn Cut.rounded(self, policy: Policy, floor: Bound, rounding: Rounding) -> Cu
   claim result.attempts == @attempts
   claim if @timeout == policy.timeout { result == self }
 
+  // Rounding only takes time from a call if that makes its timeout round.
+  claim result == self or (result.timeout is :at_most(nanos) and nanos % rounding == 0)
+
   // A lowered timeout becomes the last multiple that it reaches, or the floor if that's longer.
   claim if @timeout != policy.timeout and @timeout is :at_most(nanos) {
     result.timeout == longer(:at_most(nanos / rounding * rounding), floor)

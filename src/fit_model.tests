@@ -117,7 +117,7 @@ fn Fitting.fit(edit self, line: Int, budget: Int) {
     if @rounding is some(multiple) and step.timeout < @plan.step(call).timeout {
       var rounded = 0
       while rounded + multiple <= step.timeout { rounded += multiple }
-      step.timeout = max(rounded, floor(@original, call))
+      if rounded >= floor(@original, call) { step.timeout = rounded }
     }
 
     @plan.steps[call] = step
