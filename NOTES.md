@@ -1,9 +1,7 @@
 # Notes
 
 ## Open questions
-Each is decided for now in the way that's given.
-
-- **What should `--round` do when rounding down would take a timeout to 0 or below its floor?** Rule 8 forbids that, and a timeout of 0 would mean no limit. So rounding stops at the floor, which may not be a multiple: with `--round 1s`, 1.544s becomes 1.2s for a call that `needs 1.2s`, and 900ms becomes 100ms for a call with the default need. The next multiple up would overrun the share. The alternatives are to leave such a timeout unrounded, or to refuse the file.
+None.
 
 ## Rules that must always hold
 1. The wait that I'm shown is never shorter than one that my system could produce, and it's no longer than the worst of them.
@@ -16,6 +14,7 @@ Each is decided for now in the way that's given.
 8. `--fit` never raises a timeout or a retry count, and never lowers a timeout to 0 or below its floor, even with `--round`.
 9. Without `--fit`, `needs` makes no difference to a report.
 10. The report below the list of changes is the one that I'd get by making those changes in my file.
+11. With `--round`, each changed timeout is a whole multiple, unless rounding down would have taken it below its floor. Then it isn't rounded at all.
 
 ## Other rules that a user would notice
 - A step that ends exactly at a limit fits within it.

@@ -125,7 +125,7 @@ A request to gateway can wait up to 1.37s.
 
 - **Each share is chosen, and each cut is made, before rounding.** That cut isn't made again to use up the time that's freed. Later cuts and the called services' budgets start from the rounded timeouts.
 - **Only lowered timeouts are rounded.** One that fitting leaves alone stays as it is, even if that call's retries change. So do pauses, deadlines and work.
-- **Rounding stops at the call's floor,** even if that isn't a multiple. With `--round 1s`, 1.544s becomes 1.2s for a call that `needs 1.2s`, and 900ms becomes the call's floor and not 0, which would mean no limit. If that's too short, round more finely or raise the call's `needs`.
+- **A timeout isn't rounded at all if that would take it below the call's floor.** It stays as the cut made it, and fitting carries on from that. With `--round 1s`, 1.544s stays 1.544s for a call that `needs 1.2s`, and 950ms stays 950ms. Rounding exactly onto the floor is fine.
 
 ## What's proved, and what's tested
 The proofs cover the calculation. They begin once the file's lines have been read and nested, and end with the report's figures. Reading the lines and laying out the report are only tested, and the proofs don't rule out a crash. [src/runs.stet](src/runs.stet) says what a system can do, and [src/routes.stet](src/routes.stet) what's above a step.
@@ -147,8 +147,8 @@ With `--fit`:
 - **It works on the system, the duration and the rounding that you gave,** and its output ends with the report on the changed system.
 - **It only lowers.** Nothing changes but calls' timeouts and attempts. Neither goes up, and no timeout is lowered to 0 or below its floor, with or without `--round`.
 - **Floors are exact, and a file that can't be fitted is refused** at the first line on the request's way that can't be. Fitting refuses nothing else, unless the changed system has an overflow.
-- **With `--round`, every timeout that changes is a whole multiple, or is its call's floor.**
-- **The arithmetic for one call is right.** Given a share, a cut keeps just the retries that fit, and gives the timeout that's described above. Rounding takes a lowered timeout down to the nearest multiple, or to the floor if that's longer, and changes nothing else.
+- **With `--round`, every timeout that changes is a whole multiple,** unless rounding it down would take it below its call's floor.
+- **The arithmetic for one call is right.** Given a share, a cut keeps just the retries that fit, and gives the timeout that's described above. Rounding takes a lowered timeout down to the nearest multiple, or leaves it as it was cut if that multiple is below the floor, and changes nothing else.
 
 It isn't proved that `--fit` lowers no more than its rules say. Choosing the budgets and shares, applying that arithmetic to each call, and carrying on from the rounded timeouts are only tested, and so is the printed list of changes.
 

@@ -44,8 +44,7 @@ pub fn to_share(policy: Policy, service_wait: Bound, floor: Bound, share: Bound)
   Cut { timeout: if attempt_time.exceeds(lowered) { lowered } else { policy.timeout }, attempts: 1 }
 }
 
-// Rounds down a timeout that the cut has lowered. It stops at the floor, since the call can't live
-// with less, and a timeout of 0 would be read as no limit.
+// Rounds down a timeout that the cut has lowered, unless that would take it below the floor.
 pub fn Cut.rounded(self, policy: Policy, floor: Bound, rounding: Rounding) -> Cut {
   claim result.attempts == @attempts
   claim if @timeout == policy.timeout { result == self }
@@ -53,9 +52,10 @@ pub fn Cut.rounded(self, policy: Policy, floor: Bound, rounding: Rounding) -> Cu
   // Rounding only takes time from a call if that makes its timeout round.
   claim result == self or (result.timeout is :at_most(nanos) and nanos % rounding == 0)
 
-  // A lowered timeout becomes the last multiple that it reaches, or the floor if that's longer.
+  // A lowered timeout becomes the last multiple that it reaches, if the call can live with that.
   claim if @timeout != policy.timeout and @timeout is :at_most(nanos) {
-    result.timeout == longer(:at_most(nanos / rounding * rounding), floor)
+    multiple = Bound.at_most(nanos / rounding * rounding)
+    result.timeout == if floor.exceeds(multiple) { @timeout } else { multiple }
   }
 
   // If the cut kept to the floor, rounding neither goes below it nor overruns the share.
@@ -68,7 +68,8 @@ pub fn Cut.rounded(self, policy: Policy, floor: Bound, rounding: Rounding) -> Cu
 
   if @timeout == policy.timeout { return self }
   :at_most(nanos) = @timeout else panic("a lowered timeout is a limit")
-  Cut { ..self, timeout: longer(:at_most(nanos - nanos % rounding), floor) }
+  timeout = Bound.at_most(nanos - nanos % rounding)
+  if floor.exceeds(timeout) { self } else { Cut { ..self, timeout } }
 }
 
 // How long the call takes once it's cut, with its pauses.

@@ -56,8 +56,9 @@ test "a timeout that the cut left alone isn't rounded, even if retries were drop
   expect whole.rounded(Policy {}, :at_most(5), 30) == whole
 }
 
-test "rounding stops at the floor, and so never gets to 0" {
+test "rounding may land on the floor, but a timeout that would go below it isn't rounded" {
   expect round_thrice(89, 30, floor: 60).timeout == :at_most(60)
-  expect round_thrice(each(0, 61, 89), 30, floor: 61).timeout == :at_most(61)
-  expect round_thrice(29, each(30, Int.max_value())).timeout == :at_most(5)
+  expect round_thrice(89, 30, floor: 61).timeout == :at_most(89)
+  expect round_thrice(each(0, 61), 30, floor: 61).timeout == :at_most(61)
+  expect round_thrice(29, each(30, Int.max_value())).timeout == :at_most(29)
 }

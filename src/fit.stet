@@ -219,7 +219,7 @@ spec fn is_only_lowered(before: Step, after: Step, floor: Int) -> Bool {
         and was.timeout.exceeds(now.timeout)))
 }
 
-// Each timeout that has changed is a whole multiple, unless it's at its floor.
+// Each timeout that has changed is a whole multiple, unless the one below is under its floor.
 pub spec fn are_round(before: [Step], after: [Step], rounding: Rounding) -> Bool {
   after.size == before.size
     and every at, step in before { is_round(step, after[at], floor_of(before, at), rounding) }
@@ -228,5 +228,6 @@ pub spec fn are_round(before: [Step], after: [Step], rounding: Rounding) -> Bool
 spec fn is_round(before: Step, after: Step, floor: Int, rounding: Rounding) -> Bool {
   (:call(_, was), :call(_, now)) = (before.kind, after.kind) else return true
   now.timeout == was.timeout
-    or (now.timeout is :at_most(nanos) and (nanos % rounding == 0 or nanos == floor))
+    or (now.timeout is :at_most(nanos)
+      and (nanos % rounding == 0 or nanos - nanos % rounding < floor))
 }

@@ -75,11 +75,11 @@ test "a called service's budget comes from the rounded timeout" {
 
 test "rounding leaves a call what it needs, and time for its service's work" {
   for (rest, target, expected) in [
-    (" needs 1.2s\nservice b", "1.544s", "1 x 1.2s"),
+    (" needs 1.2s\nservice b", "1.544s", "1 x 1.544s"),
     (" needs 1.2s\nservice b", "2.544s", "1 x 2s"),
-    ("\nservice b", "900ms", "1 x 100ms"),
-    (" needs 0\nservice b", "900ms", "1 x 1ms"),
-    ("\nservice b\n work 1.2s\n call c\nservice c", "1.9s", "1 x 1.3s, 1 x 100ms"),
+    ("\nservice b", "900ms", "1 x 900ms"),
+    (" needs 0\nservice b", "900ms", "1 x 900ms"),
+    ("\nservice b\n work 1.2s\n call c\nservice c", "1.9s", "1 x 1.9s, 1 x 700ms"),
   ] {
     expect settings("service a\n call b" + rest, target, round: "1s") == expected
   }

@@ -22,8 +22,8 @@ import ./topology
 // service with unknown time needs 100ms, or its timeout if that's shorter.
 //
 // With --round as well, each timeout that's lowered is rounded down to a multiple of that duration,
-// so with 100ms, 1.544s becomes 1.5s. Rounding stops at the least that the call and its service
-// need, even if that isn't a multiple. Other timeouts, pauses, deadlines and work aren't rounded.
+// so with 100ms, 1.544s becomes 1.5s. If that would be less than the call and its service need,
+// the timeout isn't rounded at all. Nor are other timeouts, pauses, deadlines and work.
 data Options {
   file: cli.FileOrDash?,  // which services call which, or - for standard input
   start: Text?,  // where the request starts, if not at the service that nobody calls

@@ -382,8 +382,8 @@ test "--round changes nothing in a system that already fits" with scenarios {
 
 test "--round never suggests a timeout of 0, which would mean no limit" with scenarios {
   text = "service api\n  call db timeout 5s\nservice db\n"
-  list = ["TO FIT IN 900ms", "  line 2: api to db: timeout 5s -> 100ms"]
-  with_tool(() => expect_fit(text, "900ms --round 1s", list, [("5s", "100ms")]))
+  list = ["TO FIT IN 900ms", "  line 2: api to db: timeout 5s -> 900ms"]
+  with_tool(() => expect_fit(text, "900ms --round 1s", list, [("5s", "900ms")]))
 }
 
 test "--round leaves a cut as it is if rounding would take it below its floor" with scenarios {
