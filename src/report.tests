@@ -27,6 +27,40 @@ test "a wait with a limit only above it is capped, and not unbounded" {
   expect not lines.any(line => line.contains("unbounded"))
 }
 
+test "the chain's cap is on its own path, and the table's covers every path" {
+  lines = lines_for("""
+    service api
+      parallel
+        call db timeout 1s retries 9
+        call db timeout 5s
+    service db
+    """)
+
+  expect lines.filter(line => line.contains("capped")) == [
+    "5 service db 1s cap no steps given, so it may hang; capped by the 1s timeout on line 3",
+    "5 service db 5s cap 11 no steps given, so it may hang; capped by the 5s timeout on line 4",
+  ]
+}
+
+test "the chain's cap is its shortest limit, however far above" {
+  lines = lines_for("""
+    service api
+      call db timeout 2.5s
+      call orders timeout 2s retries 1
+    service orders
+      call db timeout 30s
+    service db
+      work unknown
+    """)
+
+  expect lines.filter(line => line.contains("capped")) == [
+    "6 service db 2s cap a step in it may hang; capped by the 2s timeout on line 3",
+    "7 work 2s cap may hang; capped by the 2s timeout on line 3",
+    "6 service db 2.5s cap 3 a step in it may hang; capped by the 2.5s timeout on line 2",
+    "7 work 2.5s cap may hang; capped by the 2.5s timeout on line 2",
+  ]
+}
+
 test "a step is unbounded just when the model could wait for it forever" (seed: u64) {
   plan = plans.random_plan(seed)
   found = model.analyze(plan)
