@@ -16,8 +16,8 @@ pub fn check_report(plan: Plan, report: Str) {
 
   expect paragraph(lines) == played.headlines()
   expect section(lines, "WHERE A CALLER GIVES UP FIRST") == played.give_ups()
-  played.check_table(section(lines, "THE CHAIN RESPONSIBLE"), played.chain(), has_requests: false)
-  played.check_table(section(lines, "EVERY LEVEL"), reached, has_requests: true)
+  played.check_chain(section(lines, "THE CHAIN RESPONSIBLE"))
+  played.check_levels(section(lines, "EVERY LEVEL"))
   played.check_cutoffs(section(lines, "RETRIES THAT COULD BE CUT OFF"))
   expect section(lines, "GOOD TO KNOW").filter(line => line.starts_with("line ")) == played.notes()
 }
@@ -89,37 +89,67 @@ fn Played.give_ups(self) -> List<Text> {
   lines
 }
 
-fn Played.check_table(self, table: [Text], lines: [Int], has_requests: Bool) {
-  expect table.size == 1 + lines.size
-  for index, line in lines {
-    step = @plan.step(line)
-    (name, requests): (Text, Text) = match step.action {
-      :service => ("service {step.service}", " {@at(line).size.with_commas()}")
-      :call(called) => ("call {called}", " {(@at(line).size * step.attempts).with_commas()}")
-      :work(_) => ("work", "")
-      :sequence => ("sequence", "")
-      :parallel => ("parallel", "")
-    }
+// How long the callers above a row wait for it, and the limits that the row may cite for that.
+data Cap { time: Int = forever, names: List<Text> = [] }
 
-    cells = "{line} {name} {@wait_text(line)}{if has_requests { requests } else { "" }} "
-    row = table[index + 1]
-    expect row.first_bytes(cells.size) == cells
-    @check_reason(line, row.trim_prefix(cells))
+fn Played.check_chain(self, table: [Text]) {
+  chain = @chain()
+  expect table.size == 1 + chain.size
+  for index, line in chain {
+    @check_row(table[index + 1], line, @cap_below(chain[..index]), has_requests: false)
   }
 }
 
-fn Played.cap(self, line: Int) -> Int {
-  @at(line).map(visit => visit.above.limit).max() else forever
+// The shortest limit on these lines. Of equals, it's the nearest, and a timeout before a deadline.
+fn Played.cap_below(self, lines: [Int]) -> Cap {
+  var cap = Cap {}
+  for line in lines.reversed() {
+    step = @plan.step(line)
+    for (setting, time) in [("timeout", step.timeout), ("deadline", step.deadline)] {
+      if time < cap.time {
+        cap = Cap { time, names: ["the {show(time)} {setting} on line {line}"] }
+      }
+    }
+  }
+
+  cap
 }
 
-fn Played.wait_text(self, line: Int) -> Text {
+fn Played.check_levels(self, table: [Text]) {
+  expect table.size == 1 + @visits.size
+  for index, line in @visits.keys() {
+    @check_row(table[index + 1], line, @cap_on_every_path(line), has_requests: true)
+  }
+}
+
+fn Played.cap_on_every_path(self, line: Int) -> Cap {
+  time = @at(line).map(visit => visit.above.limit).max() else forever
+  expiries = @at(line).flat_map(visit => visit.above.expiries)
+  Cap { time, names: expiries.filter(each => each.limit == time).map(each => limit_name(each)) }
+}
+
+fn Played.check_row(self, row: Str, line: Int, cap: Cap, has_requests: Bool) {
+  step = @plan.step(line)
+  (name, requests): (Text, Text) = match step.action {
+    :service => ("service {step.service}", " {@at(line).size.with_commas()}")
+    :call(called) => ("call {called}", " {(@at(line).size * step.attempts).with_commas()}")
+    :work(_) => ("work", "")
+    :sequence => ("sequence", "")
+    :parallel => ("parallel", "")
+  }
+
+  cells = "{line} {name} {@wait_text(line, cap)}{if has_requests { requests } else { "" }} "
+  expect row.first_bytes(cells.size) == cells
+  @check_reason(line, cap, row.trim_prefix(cells))
+}
+
+fn Played.wait_text(self, line: Int, cap: Cap) -> Text {
   if @took(line) < forever { return show(@took(line)) }
-  if @cap(line) < forever { "{show(@cap(line))} cap" } else { "unbounded" }
+  if cap.time < forever { "{show(cap.time)} cap" } else { "unbounded" }
 }
 
-// Any sum that's shown has to come to what the step needs, and any cap has to name a limit above
-// it.
-fn Played.check_reason(self, line: Int, reason: Str) {
+// Any sum that's shown has to come to what the step needs, and any cap has to name its limit.
+fn Played.check_reason(self, line: Int, cap: Cap, reason: Str) {
   visits = @at(line)
   needed = min(visits[0].needed, forever)
   expect reason.contains("may hang") == (needed == forever)
@@ -135,13 +165,9 @@ fn Played.check_reason(self, line: Int, reason: Str) {
     expect sum.split_text(" + ").list().sum(term => value_of(term)) == needed
   }
 
-  (_, cap) = reason.cut_text("; capped by ")
-  expect (cap is not none) == (@took(line) == forever and @cap(line) < forever)
-  if cap is some(name) {
-    expect visits.any(visit => {
-      visit.above.expiries.any(expiry => expiry.limit == @cap(line) and limit_name(expiry) == name)
-    })
-  }
+  (_, cited) = reason.cut_text("; capped by ")
+  expect (cited is not none) == (@took(line) == forever and cap.time < forever)
+  if cited is some(name) { expect cap.names.any(each => each == name) }
 }
 
 // Reads a term such as "3 attempts x 2ns timeout" or "5ns paused".

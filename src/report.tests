@@ -1,5 +1,6 @@
 import ./model
 import ./plans
+import ./printed
 import ./topology
 
 // The report's lines, without the padding between columns.
@@ -59,6 +60,40 @@ test "the chain's cap is its shortest limit, however far above" {
     "6 service db 2.5s cap 3 a step in it may hang; capped by the 2.5s timeout on line 2",
     "7 work 2.5s cap may hang; capped by the 2.5s timeout on line 2",
   ]
+}
+
+// Random systems seldom tie, so this tries every mix of limits, beside a more patient path.
+test "of equal limits, the chain cites the nearest, and a timeout before its deadline" {
+  settings = [("timeout", 6), ("deadline", 6), ("deadline", 5), ("timeout", 3)]
+  times = settings.map(_ => each("1s", "2s"))
+  lines = lines_for("""
+    service a
+      parallel
+        call b timeout {times[3]} retries 9
+        call c timeout 5s
+    service b deadline {times[2]}
+      call c timeout {times[0]} deadline {times[1]}
+    service c
+    """)
+
+  first = times.find("1s") else 0
+  (setting, line) = settings[first]
+  cited = "capped by the {times[first]} {setting} on line {line}"
+  expect lines.has("7 service c {times[first]} cap no steps given, so it may hang; {cited}")
+}
+
+// Whether some step may hang, and two paths to it would wait for different times.
+fn has_unequal_caps(plan: plans.Plan) -> Bool {
+  hangs = model.play(plan).filter(visit => visit.took >= plans.forever)
+  Set.of(hangs.map(visit => (visit.line, visit.above.limit))).size
+    > Set.of(hangs.map(visit => visit.line)).size
+}
+
+test "where paths to a hang have different limits, each table has the model's caps" (seed: u64) {
+  var next = seed
+  while not has_unequal_caps(plans.random_plan(next)) { next = next +% 1 }
+  plan = plans.random_plan(next)
+  printed.check_report(plan, render(model.analyze(plan)))
 }
 
 test "a step is unbounded just when the model could wait for it forever" (seed: u64) {
