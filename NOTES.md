@@ -15,6 +15,7 @@ None.
 9. Without `--fit`, `needs` makes no difference to a report.
 10. The report below the list of changes is the one that I'd get by making those changes in my file.
 11. With `--round`, each changed timeout is a whole multiple, unless rounding down would have taken it below its floor. Then it isn't rounded at all.
+12. Every limit that the chain cites as a cap is on the chain, and no shorter one is above that row.
 
 ## Other rules that a user would notice
 - A step that ends exactly at a limit fits within it.

@@ -85,6 +85,8 @@ A table of every level follows, with each step's wait and requests. A wait there
 - `2s cap`: nothing in the step limits it, but a caller above gives up within this time.
 - `unbounded`: on some path to the step, there's no limit above or below it.
 
+A cap in that table covers every path to the step. A cap in the chain speaks only of the chain's path: it's the shortest limit above that row on the chain. Of equals, it names the nearest, and a call's timeout before its deadline.
+
 A bad or negative duration, a circular call or a total that overflows prints `FILE:LINE:` and what's wrong, and no report. The exit code is 0 for a report (even an unbounded one), 1 for a mistake in the file or a line that can't be fitted, 2 for a wrong option or an unreadable file, and 3 if the report couldn't be written. If a pipe is closed early, as by `| head`, it ends quietly with 141.
 
 ## What to set
@@ -133,11 +135,11 @@ The proofs cover the calculation. They begin once the file's lines have been rea
 ### Proved
 - **No step that's read is lost.** Each keeps its settings and the steps under it, and each call leads to the service that it names.
 - **No wait is too short or too long.** However its attempts go, a step finishes within its wait, and it can really take that long. The wait is the exact sum of a sequence, the slowest of parallel steps, or a call's attempts and pauses, cut to any deadline.
-- **A wait is called unbounded** exactly when the step can hang and some path to it has no limit. If every path has a limit, its cap is the longest that any of them would wait, going by each path's shortest limit.
+- **A wait is called unbounded** exactly when the step can hang and some path to it has no limit. If every path has a limit, its cap in the table of every level is the longest that any of them would wait, going by each path's shortest limit.
 - **No more requests can land on a service than its count.** The count is exact if every retry is sent: attempts multiply along a path, and paths add up. The deepest services are those with the most calls on a path to them.
 - **A wait or a count that overflows is refused,** with the line of a total that's too large. The calculation refuses nothing else.
 - **Every retry that a limit could cut off is found.** Those found are just the attempts that overrun the least time that their call can be left. One is only marked "if a caller above retries" when it's safe otherwise.
-- **The chain** runs from the start to a step with nothing under it, by the slowest step at each level.
+- **The chain** runs from the start to a step with nothing under it, by the slowest step at each level. A cap in its wait column is the shortest limit above that row on the chain. Naming that limit in the "why" column is only tested.
 - **The callers who give up** are exactly those on the request's way whose limit is shorter than what it covers.
 - **The report's figures are those that were worked out:** the wait in its first line, the count for each deepest service, and the line number, wait and requests in each row of the tables.
 - **The report is about what you asked for.** The whole file is read, and with `--from`, the request starts at that service.

@@ -1,9 +1,12 @@
 // Finds what's responsible for the wait, and the callers that don't wait long enough.
+part proofs/chain
+
 import ./analysis { Analysis }
 import ./durations { Bound }
-import ./limit { Limit, deadline_of, timeout_of }
-import ./routes { has_limit }
+import ./limit { Limit, deadline_of, tightest_under, timeout_of }
+import ./routes { Route, has_limit, has_route_with_no_limit, is_tightest, leads_to, passes }
 import ./runs { Run, can_happen, is_within }
+import ./topology { Step }
 
 // The steps from the start down to the end of the chain, taking the slowest part at each level. Of
 // parts that are equally slow, it takes the first.
@@ -37,6 +40,30 @@ fn slowest_part(found: Analysis, at: Size) -> Size? {
   }
 
   slowest
+}
+
+// The shortest limit above each of the chain's steps, leaving out any other paths to them.
+pub fn caps_along(found: Analysis, chain: [Size]) -> List<Limit?> {
+  proved require is_slowest_chain(found, chain)
+
+  claim result.size == chain.size
+    and every index, cap in result { is_cap_below(found.system.steps, chain[..index], cap) }
+  claim every index, cap in result { is_none_just_if_unbounded(found, chain[index], cap) }
+
+  var caps = List<Limit?>(), cap: Limit? = none
+  for index, at in chain {
+    invariant caps.size == index and is_cap_below(found.system.steps, chain[..index], cap)
+    invariant every done, each in caps { is_cap_below(found.system.steps, chain[..done], each) }
+
+    caps.push(cap)
+    cap = tightest_under(found.system.steps[at], cap)
+  }
+
+  prove every index, each in caps { is_none_just_if_unbounded(found, chain[index], each) } by {
+    no_cap_means_unbounded(found, chain, index, each)
+  }
+
+  caps
 }
 
 // A limit on the step at `at` that's shorter than what it waits for.
@@ -107,6 +134,37 @@ spec fn is_first_slowest(found: Analysis, parts: [Size], slowest: Int) -> Bool {
         found.timings[slowest].wait.exceeds(found.timings[part].wait)
       }
   }
+}
+
+// It's the shortest limit on these steps, or none if they have none. Of equals, it's the last
+// step's, and a timeout before a deadline.
+pub spec fn is_cap_below(steps: [Step], above: [Size], cap: Limit?) -> Bool {
+  limit = cap else return every at in above {
+    every other: Limit { not is_on(steps, at, other) }
+  }
+
+  any owner in 0..above.size {
+    is_on(steps, above[owner], limit) and every index, at in above {
+      every other: Limit {
+        if is_on(steps, at, other) and other.nanos <= limit.nanos {
+          other.nanos == limit.nanos
+            and (index < owner
+              or (index == owner and (other == limit or limit.setting is :timeout)))
+        }
+      }
+    }
+  }
+}
+
+// If the step may hang, it has no cap just when some route to it has no limit.
+pub spec fn is_none_just_if_unbounded(found: Analysis, at: Int, cap: Limit?) -> Bool {
+  timing = found.timings.get(at) else return false
+  timing.wait is :at_most(_)
+    or (cap is none) == has_route_with_no_limit(found.system.steps, found.start, at)
+}
+
+spec fn is_on(steps: [Step], at: Int, limit: Limit) -> Bool {
+  0 <= at < steps.size and has_limit(steps[at], limit)
 }
 
 // The request gets to the step, which has that limit, and what the limit covers can outlast it.

@@ -1,7 +1,7 @@
 // What one request means for each step below it: how often it runs, and how long anyone waits.
 part proofs/counts, proofs/reach
 
-import ./limit { Limit, deadline_of, timeout_of }
+import ./limit { Limit, tightest_under }
 import ./problem { Problem }
 import ./routes { Route, calls_on, comes_from, gives_up_within, is_tightest, leads_to, passes }
 import ./runs { Run, can_happen, times_in }
@@ -90,7 +90,7 @@ fn pass_down(system: Topology, at: Size, edit reaches: List<Reach?>) {
 
 // What each of a step's parts gets from it. Returns none if the count overflows.
 fn passed_down(step: Step, reach: Reach) -> Reach? {
-  ceiling = tighter(tighter(reach.ceiling, deadline_of(step)), timeout_of(step))
+  ceiling = tightest_under(step, reach.ceiling)
   :call(_, policy) = step.kind else return Reach { ..reach, ceiling }
   Reach { runs: try reach.runs.checked_mul(policy.attempts), hops: reach.hops + 1, ceiling }
 }
@@ -103,12 +103,6 @@ fn combined(earlier: Reach?, added: Reach) -> Reach? {
     hops: max(other.hops, added.hops),
     ceiling: looser(other.ceiling, added.ceiling),
   }
-}
-
-fn tighter(outer: Limit?, inner: Limit?) -> Limit? {
-  a = outer else return inner
-  b = inner else return outer
-  if a.nanos < b.nanos { a } else { b }
 }
 
 fn looser(a: Limit?, b: Limit?) -> Limit? {

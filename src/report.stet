@@ -2,9 +2,10 @@
 import printf
 import unicode
 import ./analysis { Analysis }
-import ./blame { GiveUp }
+import ./blame { GiveUp, is_cap_below }
 import ./cutoffs { Cutoff }
 import ./durations { show }
+import ./limit { Limit }
 import ./reach { attempts_of, is_deepest, most_runs }
 import ./runs { can_hang }
 import ./wording {
@@ -104,21 +105,30 @@ fn chain_table(found: Analysis) -> List<Text> {
 }
 
 fn chain_rows(found: Analysis) -> List<List<Text>> {
-  spec chain = blame.slowest_chain(found)
-  claim result.size == chain.size
-    and every index, at in chain { gives_wait(found, at, result[index]) }
+  spec slowest = blame.slowest_chain(found)
+  claim result.size == slowest.size and every index, at in slowest {
+    any cap: Limit? {
+      is_cap_below(found.system.steps, slowest[..index], cap)
+        and gives_wait(found, at, cap, result[index])
+    }
+  }
 
-  blame.slowest_chain(found).map(at => {
+  chain = blame.slowest_chain(found)
+  caps = blame.caps_along(found, chain)
+  List.filled_by(chain.size, index => {
+    (at, cap) = (chain[index], caps[index])
     step = found.system.steps[at]
     name = if step.kind is :service(_) { step_name(step) } else { "  {step_name(step)}" }
-    ["{step.line}", name, wait_at(found, at), reason_at(found, at)]
+    ["{step.line}", name, wait_at(found, at, cap), reason_at(found, at, cap)]
   })
 }
 
 // The row has the step's line in its first cell, and that step's wait in its third.
-spec fn gives_wait(found: Analysis, at: Int, row: [Text]) -> Bool {
+spec fn gives_wait(found: Analysis, at: Int, cap: Limit?, row: [Text]) -> Bool {
   step = found.system.steps.get(at) else return false
-  row.size > 3 and row[0].bytes == signed_decimal(step.line) and is_wait_text(found, at, row[2])
+  row.size > 3
+    and row[0].bytes == signed_decimal(step.line)
+    and is_wait_text(found, at, cap, row[2])
 }
 
 fn give_up_line(found: Analysis, give_up: GiveUp) -> Text {
@@ -175,13 +185,21 @@ fn level_table(found: Analysis) -> List<Text> {
 fn level_rows(found: Analysis) -> List<List<Text>> {
   spec reached = found.reached_steps()
   claim result.size == reached.size and every index, at in reached {
-    gives_wait(found, at, result[index]) and is_count_text(found, at, result[index][3])
+    gives_wait(found, at, found.reaches[at]?.ceiling, result[index])
+      and is_count_text(found, at, result[index][3])
   }
 
   found.reached_steps().map(at => {
     step = found.system.steps[at]
     name = "  ".repeat(step.depth) + step_name(step)
-    ["{step.line}", name, wait_at(found, at), requests_at(found, at), reason_at(found, at)]
+    cap = found.reach_of(at).ceiling
+    [
+      "{step.line}",
+      name,
+      wait_at(found, at, cap),
+      requests_at(found, at),
+      reason_at(found, at, cap),
+    ]
   })
 }
 

@@ -53,3 +53,9 @@ pub spec fn is_tightest(steps: [Step], route: Route, tightest: Limit?) -> Bool {
       if passes(steps, route, other) { tightest is some(limit) and limit.nanos <= other.nanos }
     }
 }
+
+pub spec fn has_route_with_no_limit(steps: [Step], start: Int, at: Int) -> Bool {
+  any route: Route {
+    leads_to(steps, start, route, at) and is_tightest(steps, route, none)
+  }
+}

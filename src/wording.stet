@@ -1,9 +1,10 @@
 // The words for a step's name, its wait, and the sum behind that wait.
 import ./analysis { Analysis }
+import ./blame { is_none_just_if_unbounded }
 import ./durations { Bound, Nanos, show }
 import ./limit { Limit }
 import ./policy { Policy }
-import ./routes { Route, is_tightest, leads_to }
+import ./routes { has_route_with_no_limit }
 import ./runs { Span, can_hang, can_take }
 import ./topology { Step }
 
@@ -25,25 +26,28 @@ pub fn duration_phrase(time: Bound) -> Text {
   if time is :at_most(nanos) { "could take {show(nanos)}" } else { "may hang" }
 }
 
-// A wait is only unbounded if there's no limit above it either.
-pub fn wait_at(found: Analysis, at: Size) -> Text {
-  claim is_wait_text(found, at, result)
+// A wait is only unbounded if there's no `cap`, which is a limit above it.
+pub fn wait_at(found: Analysis, at: Size, cap: Limit?) -> Text {
+  proved require is_none_just_if_unbounded(found, at, cap)
+
+  claim is_wait_text(found, at, cap, result)
 
   // Nothing below limits the step, and by some route, nothing above it does.
   claim (result == "unbounded")
-    == (can_hang(found.system.steps, at) and has_route_with_no_limit(found, at))
+    == (can_hang(found.system.steps, at)
+      and has_route_with_no_limit(found.system.steps, found.start, at))
 
   proof only_unlimited_can_hang(found, at)
   if found.timings[at].wait is :at_most(nanos) { return show(nanos) }
-  if found.reach_of(at).ceiling is some(limit) { "{show(limit.nanos)} cap" } else { "unbounded" }
+  if cap is some(limit) { "{show(limit.nanos)} cap" } else { "unbounded" }
 }
 
-pub fn reason_at(found: Analysis, at: Size) -> Text {
+pub fn reason_at(found: Analysis, at: Size, cap: Limit?) -> Text {
   step = found.system.steps[at]
   timing = found.timings[at]
   reason = arithmetic(step, step.parts.map(part => found.timings[part].wait))
   match (timing.needed, timing.wait) {
-    (_, :unlimited) => if found.reach_of(at).ceiling is some(limit) {
+    (_, :unlimited) => if cap is some(limit) {
       "{reason}; capped by {limit_name(limit)}"
     } else {
       reason
@@ -94,22 +98,10 @@ fn attempts(service: Str, policy: Policy, service_wait: Bound) -> Text {
 }
 
 // The text gives the step's own wait, or else its cap, or else says that it has neither.
-pub spec fn is_wait_text(found: Analysis, at: Int, text: Str) -> Bool {
+pub spec fn is_wait_text(found: Analysis, at: Int, cap: Limit?, text: Str) -> Bool {
   timing = found.timings.get(at) else return false
   if timing.wait is :at_most(nanos) { return text == show(nanos) }
-  some(some(reach)) = found.reaches.get(at) else return false
-  if reach.ceiling is some(limit) {
-    text == show(limit.nanos) + " cap"
-  } else {
-    text == "unbounded"
-  }
-}
-
-spec fn has_route_with_no_limit(found: Analysis, at: Int) -> Bool {
-  any route: Route {
-    leads_to(found.system.steps, found.start, route, at)
-      and is_tightest(found.system.steps, route, none)
-  }
+  if cap is some(limit) { text == show(limit.nanos) + " cap" } else { text == "unbounded" }
 }
 
 pub proof fn only_unlimited_can_hang(found: Analysis, at: Int) {
