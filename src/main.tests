@@ -289,6 +289,27 @@ test "a file that can't be fitted gets its line, and no report" with scenarios {
   )
 }
 
+test "--fit accepts a call whose deadline is shorter than the default need" with scenarios {
+  text = "service api\n  call db deadline 50ms\nservice db\n"
+  list = ["TO FIT IN 1h", "  line 2: api to db: timeout none -> 50ms"]
+  with_tool(() => expect_fit(text, "1h", list, [("call db", "call db timeout 50ms")]))
+}
+
+// The first line of what --fit says when it refuses the file.
+fn fit_refusal(text: Str, target: Str) -> Text {
+  result = run_command("- --fit {target}", input: text)
+  expect result.exit_code == 1 and result.stdout == ""
+  result.stderr.lines()[0].trim_prefix("standard input:")
+}
+
+test "a refusal says when a default need is the obstacle" with scenarios {
+  with_tool(() => {
+    expect fit_refusal("service api deadline 50ms\n  call db\nservice db\n", "1h")
+      == "1: api needs at least 100ms, but its deadline is 50ms. That counts a default need; "
+        + "add \"needs\" to calls to unknown time"
+  })
+}
+
 test "a duration to fit in has to be above 0, whatever is in the file" with scenarios {
   with_tool(
     () => for value in [" 0", " 0.1ns", " -1s", "=-0", " 7", " 1d", " none", " 2562048h", "=", ""] {
