@@ -28,39 +28,50 @@ fn is_unknown(step: Planned) -> Bool {
   step.action == :work(forever) or (step.action is :service and step.parts.is_empty())
 }
 
-pub fn floor(plan: Plan, line: Int) -> Int {
+pub fn floor(plan: Plan, line: Int, usual_need: Int = 100 * ms) -> Int {
   step = plan.step(line)
-  below = step.parts.map(part => floor(plan, part))
+  below = step.parts.map(part => floor(plan, part, usual_need))
   match step.action {
     :work(time) => if time == forever { 0 } else { time }
     :service | :sequence => below.sum()
     :parallel => below.max() else panic("a group has steps")
     :call(name) => {
       is_to_unknown = plan.steps.any((_, other) => other.service == name and is_unknown(other))
-      needs = step.needs else if is_to_unknown { min(100 * ms, step.timeout) } else { 0 }
+      own_limit = min(step.timeout, step.deadline)
+      needs = step.needs else if is_to_unknown { min(usual_need, own_limit) } else { 0 }
       max(max(ms, needs), below[0])
     }
   }
 }
 
-// `floor` is none for a line that's only refused for its unknown time.
-pub data Refusal { line: Int, floor: Int? }
+// What to say of the line, if one of its limits is shorter than its floor.
+pub fn too_short(request: Request, line: Int) -> Text? {
+  plan = request.plan
+  step = plan.step(line)
+  least = floor(plan, line)
+  (words, limit) = try [
+    ("but its timeout is", step.timeout),
+    ("but its deadline is", step.deadline),
+    ("so it can't fit in", if line == plan.line_of("s0") { request.target } else { forever }),
+  ].first_where(((_, time)) => time < least)
+
+  ending = " needs at least {show(least)}, {words} {show(limit)}"
+  if floor(plan, line, usual_need: 0) > limit { return ending }
+  ending + ". That counts a default need; add \"needs\" to calls to unknown time"
+}
+
+// `ending` is the end of the message, or none for a line that's refused for its unknown time.
+pub data Refusal { line: Int, ending: Text? }
 
 pub fn refusal(request: Request) -> Refusal? {
   plan = request.plan
   for line, step in plan.steps {
     if not is_reached(plan, line) { continue }
-    least = floor(plan, line)
-    if step.timeout < least
-        or step.deadline < least
-        or (line == plan.line_of("s0") and least > request.target) {
-      return Refusal { line, floor: least }
-    }
-
+    if too_short(request, line) is some(ending) { return Refusal { line, ending } }
     makes_calls =
       plan.steps.any((_, other) => other.service == step.service and other.action is :call(_))
     if is_unknown(step) and (step.service == "s0" or makes_calls) {
-      return Refusal { line, floor: none }
+      return Refusal { line, ending: none }
     }
   }
 

@@ -37,6 +37,12 @@ test "a call straight to unknown time needs 100ms, unless its line says less" {
   expect floor_of("service a\n call c\nservice c\n call b needs 7ms" + b) == "7ms"
 }
 
+test "a call's own limits are never refused over a need that nobody wrote" {
+  limits = ["none", "0", "1ms", "50.5ms", "99.999999ms", "100ms", "5s"]
+  call = "call b timeout {each(limits)} deadline {each(limits)} retries {each(0, 3)}"
+  expect refusal("service a\n {call}\nservice b" + each("", "\n work unknown")) == "accepted"
+}
+
 test "a limit may equal its floor, but not be shorter" {
   exact = "service a deadline 2s\n call b timeout 2s deadline 2s needs 2s\nservice b"
   expect refusal(exact, "2s") == "accepted"
@@ -79,13 +85,11 @@ test "every floor and refusal is the model's" (seed: u64) {
   expected = fit_model.refusal(request)
   check(found, floors, request.target) catch problem {
     expect problem.line == expected?.line
-    expect problem.message.contains(
-      if expected?.floor is some(floor) {
-        " needs at least {show(floor)}, "
-      } else {
-        "unknown time"
-      }
-    )
+    if expected?.ending is some(ending) {
+      expect problem.message.last_bytes(ending.size) == ending
+    } else {
+      expect problem.message.contains(" has unknown time")
+    }
 
     return
   }
