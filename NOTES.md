@@ -32,7 +32,7 @@ None.
 - There's no way to write "retry forever". A large number under a `deadline` gives the right wait, but every one of those retries counts as a request, and a total that overflows is refused even there.
 - Requests are counted as if nothing is canceled: every retry is sent, whatever deadline has passed.
 - A service takes only its steps' time.
-- `needs 0` is a need of nothing, so it replaces the default of 100ms. `needs none` is a bad duration.
+- `needs 0` is a need of nothing, so it replaces the default need. `needs none` is a bad duration.
 - For `--fit`, unknown time is still unknown under a deadline.
 - A floor above Go's largest duration can't be written, so the first line that can't be fitted may give it as an overflow.
 - In the list of changes, a count has no commas, so that it can be copied into the file.

@@ -104,7 +104,7 @@ With those changes, the request never waits longer than DURATION, no retry can b
 
 **This is one way to fit, and not the only one.** It doesn't know which calls matter most. If it makes a timeout too short, steer it by adding `needs` to that call, and the other calls give up the time instead.
 
-- **Floors.** No timeout is lowered below its call's floor, which is the longest of 1ms, what it `needs`, and the called service's floor. Without `needs`, a call straight to a service with unknown time needs 100ms, or its timeout if that's shorter. Work's floor is its time, or 0 if that's unknown. Floors add up in sequence, and the longest counts in parallel.
+- **Floors.** No timeout is lowered below its call's floor, which is the longest of 1ms, what it `needs`, and the called service's floor. Without `needs`, a call straight to a service with unknown time has a default need, which is the shortest of 100ms, its timeout and its own deadline. Limits on other lines don't shorten it. Work's floor is its time, or 0 if that's unknown. Floors add up in sequence, and the longest counts in parallel.
 - **Budgets.** The starting service's budget is DURATION. Any other's is the shortest attempt, once cut, among the calls to it. An attempt takes its timeout or the called service's wait before any change, whichever is shorter.
 - **Shares.** If a service could overrun its budget, all its calls are cut to one share: the largest whole number of milliseconds that fits. So quick calls are left alone. Before that, each step or service with a deadline is fitted to it in the same way, innermost first.
 - **Cuts.** A call keeps as many attempts as fit in its share, with their pauses. If none fits, it keeps one, and its timeout becomes the longer of the share and its floor, provided that this shortens the attempt.
@@ -113,6 +113,8 @@ These can't be fitted. The first such line is named, and there's no report:
 - a step whose timeout or deadline is shorter than its floor
 - a starting service whose floor is longer than DURATION
 - unknown time, except in a called service that makes no calls.
+
+If the floor in the message would be within the limit in the message, were every default need 0, the message ends with `That counts a default need; add "needs" to calls to unknown time`.
 
 ### Round timeouts
 Add `--round DURATION` to have each lowered timeout rounded down to a whole multiple of that duration. It has to be above 0, and only works with `--fit`. With `--fit 1.5s --round 100ms`, the list above becomes:

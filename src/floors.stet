@@ -21,20 +21,28 @@ const default_need = 100 * millisecond
 pub fn of(system: Topology) -> List<Floor> {
   claim are_exact(system.steps, result)
 
+  assuming(system, default_need)
+}
+
+// `assumed` is the most that a call to unknown time needs, if its line doesn't say.
+fn assuming(system: Topology, assumed: Nanos) -> List<Floor> {
+  claim result.size == system.steps.size
+  claim every at, floor in result { is_exact(system.steps, at, floor, assumed) }
+
   var floors = List<Floor>()
   for at, step in system.steps {
     invariant floors.size == at
-    invariant every done, floor in floors { is_exact(system.steps, done, floor) }
+    invariant every done, floor in floors { is_exact(system.steps, done, floor, assumed) }
 
     below = step.parts.map(part => floors[part])
-    proof each_part_floor(system, at, step.parts.size)
+    proof each_part_floor(system, at, step.parts.size, assumed)
     proof sum_is_exact(
       below.map(floor => floor.time),
-      floors_of_parts(system.steps, at, step.parts.size),
+      floors_of_parts(system.steps, at, step.parts.size, assumed),
     )
 
     floors.push(Floor {
-      time: least_time(step, below),
+      time: least_time(step, below, assumed),
       has_unknown_time: is_unknown(step)
         or (step.kind is not :call(_, _) and below.any(floor => floor.has_unknown_time)),
     })
@@ -44,20 +52,23 @@ pub fn of(system: Topology) -> List<Floor> {
 }
 
 // `below` has the floor of each of the step's parts.
-fn least_time(step: Step, below: [Floor]) -> Bound {
+fn least_time(step: Step, below: [Floor], assumed: Nanos) -> Bound {
   match step.kind {
     :work(:at_most(nanos)) => :at_most(nanos)
     :work(:unlimited) => :at_most(0)
     :service(_) | :sequence => in_sequence(below.map(floor => floor.time)) else :unlimited
     :parallel => in_parallel(below.map(floor => floor.time))
-    :call(_, policy) => longer(longer(:at_most(millisecond), need(policy, below[0])), below[0].time)
+    :call(_, policy) => longer(
+      longer(:at_most(millisecond), need(policy, step.deadline, below[0], assumed)),
+      below[0].time,
+    )
   }
 }
 
-fn need(policy: Policy, called: Floor) -> Bound {
+fn need(policy: Policy, deadline: Bound, called: Floor, assumed: Nanos) -> Bound {
   if policy.needs is some(nanos) { return :at_most(nanos) }
   if called.has_unknown_time {
-    shorter(:at_most(default_need), policy.timeout)
+    shorter(:at_most(assumed), shorter(policy.timeout, deadline))
   } else {
     :at_most(0)
   }
@@ -89,12 +100,12 @@ pub fn check(found: Analysis, floors: [Floor], target: Nanos) {
     floor = floors[at].time
     for setting in [timeout_of(step), deadline_of(step)] {
       if setting is some(limit) and floor.exceeds(:at_most(limit.nanos)) {
-        fail too_short(step, floor, "but its {limit.setting.name} is {show(limit.nanos)}")
+        fail too_short(found.system, at, floor, "but its {limit.setting.name} is", limit.nanos)
       }
     }
 
     if at == found.start and floor.exceeds(:at_most(target)) {
-      fail too_short(step, floor, "so it can't fit in {show(target)}")
+      fail too_short(found.system, at, floor, "so it can't fit in", target)
     }
 
     if is_unknown(step)
@@ -108,28 +119,35 @@ pub fn check(found: Analysis, floors: [Floor], target: Nanos) {
   }
 }
 
-fn too_short(step: Step, floor: Bound, reason: Str) -> Problem {
+fn too_short(system: Topology, at: Size, floor: Bound, reason: Str, limit: Nanos) -> Problem {
+  step = system.steps[at]
   subject: Str = match step.kind {
     :service(name) => name
     :call(_, _) => "this call"
     :work(_) | :sequence | :parallel => "this step"
   }
 
-  message: Text = match floor {
-    :at_most(nanos) => "{subject} needs at least {show(nanos)}, {reason}"
-    :unlimited => "overflow: {subject} needs at least 292 years, {reason}"
+  var message: Text = match floor {
+    :at_most(nanos) => "{subject} needs at least {show(nanos)}, {reason} {show(limit)}"
+    :unlimited => "overflow: {subject} needs at least 292 years, {reason} {show(limit)}"
+  }
+
+  if not assuming(system, 0)[at].time.exceeds(:at_most(limit)) {
+    message.add(". That counts a default need; add \"needs\" to calls to unknown time")
   }
 
   Problem { line: step.line, message }
 }
 
 // A step's floor in nanoseconds, however large.
-pub spec fn floor_of(steps: [Step], at: Int) -> Int {
+pub spec fn floor_of(steps: [Step], at: Int) -> Int { floor_assuming(steps, at, 100_000_000) }
+
+spec fn floor_assuming(steps: [Step], at: Int, assumed: Int) -> Int {
   decreases (at, 1, 0)
   claim result >= 0
 
   step = steps.get(at) else return 0
-  below = floors_of_parts(steps, at, step.parts.size)
+  below = floors_of_parts(steps, at, step.parts.size, assumed)
   match step.kind {
     :work(:at_most(nanos)) => nanos
     :work(:unlimited) => 0
@@ -139,7 +157,7 @@ pub spec fn floor_of(steps: [Step], at: Int) -> Int {
       needs = if policy.needs is some(nanos) {
         nanos
       } else if holds_unknown_time(steps, step.parts[0]) {
-        waited(100_000_000, policy.timeout)
+        waited(waited(assumed, policy.timeout), step.deadline)
       } else {
         0
       }
@@ -150,14 +168,15 @@ pub spec fn floor_of(steps: [Step], at: Int) -> Int {
 }
 
 // The floors of the step's first `count` parts.
-spec fn floors_of_parts(steps: [Step], at: Int, count: Int) -> [Int] {
+spec fn floors_of_parts(steps: [Step], at: Int, count: Int, assumed: Int) -> [Int] {
   require 0 <= at < steps.size, 0 <= count <= steps[at].parts.size
   decreases (at, 0, count)
   claim result.size == count and every floor in result { floor >= 0 }
 
   if count == 0 { return [] }
   part = steps[at].parts[count - 1]
-  floors_of_parts(steps, at, count - 1) + [if part < at { floor_of(steps, part) } else { 0 }]
+  floors_of_parts(steps, at, count - 1, assumed)
+    + [if part < at { floor_assuming(steps, part, assumed) } else { 0 }]
 }
 
 spec fn longest(times: [Int]) -> Int {
@@ -186,13 +205,14 @@ spec fn is_exactly(time: Bound, nanos: Int) -> Bool {
   if time is :at_most(given) { given == nanos } else { nanos > Int.max_value() }
 }
 
-spec fn is_exact(steps: [Step], at: Int, floor: Floor) -> Bool {
-  is_exactly(floor.time, floor_of(steps, at))
+spec fn is_exact(steps: [Step], at: Int, floor: Floor, assumed: Int) -> Bool {
+  is_exactly(floor.time, floor_assuming(steps, at, assumed))
     and floor.has_unknown_time == holds_unknown_time(steps, at)
 }
 
 pub spec fn are_exact(steps: [Step], floors: [Floor]) -> Bool {
-  floors.size == steps.size and every at, floor in floors { is_exact(steps, at, floor) }
+  floors.size == steps.size
+    and every at, floor in floors { is_exact(steps, at, floor, 100_000_000) }
 }
 
 // The request gets to the step, and it's one of the three kinds that can't be fitted.

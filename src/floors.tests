@@ -43,6 +43,31 @@ test "a call's own limits are never refused over a need that nobody wrote" {
   expect refusal("service a\n {call}\nservice b" + each("", "\n work unknown")) == "accepted"
 }
 
+test "a call's own deadline shortens its default need, but a limit on another line doesn't" {
+  expect floor_of("service a\n call b timeout 70ms deadline 50ms\nservice b") == "50ms"
+  expect floor_of("service a\n call b timeout 30ms deadline 50ms\nservice b") == "30ms"
+  expect floor_of("service a\n call b deadline 50ms needs 80ms\nservice b") == "80ms"
+  expect floor_of("service a deadline 50ms\n call b\nservice b deadline 50ms") == "100ms"
+}
+
+const hint = ". That counts a default need; add \"needs\" to calls to unknown time"
+
+test "a default need is only blamed if the floor would be within that limit without it" {
+  text = "service a\n work 1s\n call b\nservice b\n call c\n call c needs 100ms\nservice c"
+  expect refusal(text, "1.101s") == "1: a needs at least 1.2s, so it can't fit in 1.101s{hint}"
+  expect refusal(text, "1.1009s") == "1: a needs at least 1.2s, so it can't fit in 1.1009s"
+
+  // Only the limit that the message gives counts, though another on that line is shorter still.
+  expect refusal("service a deadline 50ms\n work 20ms\n call b\nservice b", "10ms")
+    == "1: a needs at least 120ms, but its deadline is 50ms{hint}"
+}
+
+test "a default need is blamed for a floor that it takes over the largest duration" {
+  most = "2562047h47m16.854s"
+  expect refusal("service a\n work 2562047h47m16.8s\n call b\nservice b", most)
+    == "1: overflow: a needs at least 292 years, so it can't fit in {most}{hint}"
+}
+
 test "a limit may equal its floor, but not be shorter" {
   exact = "service a deadline 2s\n call b timeout 2s deadline 2s needs 2s\nservice b"
   expect refusal(exact, "2s") == "accepted"

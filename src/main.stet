@@ -19,7 +19,8 @@ import ./topology
 // With --fit, it lists timeouts and retries to lower, and then reports as if you had lowered them.
 // The file isn't changed. The list is one way to fit, and not the only one. To steer it, add
 // "needs 800ms" to a call: that's the shortest timeout it can live with. Without that, a call to a
-// service with unknown time needs 100ms, or its timeout if that's shorter.
+// service with unknown time needs the shortest of 100ms, its timeout and its own deadline. Limits
+// on other lines don't shorten that default, and a refusal says when it's the obstacle.
 //
 // With --round as well, each timeout that's lowered is rounded down to a multiple of that duration,
 // so with 100ms, 1.544s becomes 1.5s. If that would be less than the call and its service need,
