@@ -310,6 +310,26 @@ test "a refusal says when a default need is the obstacle" with scenarios {
   })
 }
 
+test "--fit passes over a line that's too short if one under it is too" with scenarios {
+  nested = "service api\n  call db timeout 1s\nservice db\n  work 2s deadline 500ms\n"
+  several = """
+    service api
+      call orders timeout 1s
+      call ads timeout 500ms
+    service orders
+      call bank timeout 1s needs 2s
+    service ads
+      work 800ms
+    service bank
+    """
+
+  with_tool(() => {
+    expect fit_refusal(nested, "1h") == "4: this step needs at least 2s, but its deadline is 500ms"
+    expect fit_refusal(several, "2s")
+      == "3: this call needs at least 800ms, but its timeout is 500ms"
+  })
+}
+
 test "a duration to fit in has to be above 0, whatever is in the file" with scenarios {
   with_tool(
     () => for value in [" 0", " 0.1ns", " -1s", "=-0", " 7", " 1d", " none", " 2562048h", "=", ""] {
