@@ -45,7 +45,7 @@ pub fn floor(plan: Plan, line: Int, usual_need: Int = 100 * ms) -> Int {
 }
 
 // What to say of the line, if one of its limits is shorter than its floor.
-pub fn too_short(request: Request, line: Int) -> Text? {
+fn too_short(request: Request, line: Int) -> Text? {
   plan = request.plan
   step = plan.step(line)
   least = floor(plan, line)
@@ -60,6 +60,12 @@ pub fn too_short(request: Request, line: Int) -> Text? {
   ending + ". That counts a default need; add \"needs\" to calls to unknown time"
 }
 
+// Every line that this one waits for, even through calls.
+fn lines_under(plan: Plan, line: Int) -> List<Int> {
+  parts = plan.step(line).parts
+  parts + parts.flat_map(part => lines_under(plan, part))
+}
+
 // `ending` is the end of the message, or none for a line that's refused for its unknown time.
 pub data Refusal { line: Int, ending: Text? }
 
@@ -67,7 +73,11 @@ pub fn refusal(request: Request) -> Refusal? {
   plan = request.plan
   for line, step in plan.steps {
     if not is_reached(plan, line) { continue }
-    if too_short(request, line) is some(ending) { return Refusal { line, ending } }
+    if too_short(request, line) is some(ending) {
+      if lines_under(plan, line).any(below => too_short(request, below) is not none) { continue }
+      return Refusal { line, ending }
+    }
+
     makes_calls =
       plan.steps.any((_, other) => other.service == step.service and other.action is :call(_))
     if is_unknown(step) and (step.service == "s0" or makes_calls) {

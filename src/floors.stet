@@ -85,6 +85,13 @@ pub fn check(found: Analysis, floors: [Floor], target: Nanos) {
   claim fails == any at in 0..found.system.steps.size { is_unfittable(found, target, at) }
   claim if fails Problem(problem) { is_first_unfittable(found, target, problem.line) }
 
+  // Nobody is sent to loosen a line while one under it is too short.
+  claim if fails Problem(problem) {
+    any at, step in found.system.steps {
+      step.line == problem.line and not has_too_short_under(found, target, at)
+    }
+  }
+
   steps = found.system.steps
   callers = Set.of(steps.filter_map(step => if step.kind is :call(_, _) {
     copy step.service
@@ -215,16 +222,32 @@ pub spec fn are_exact(steps: [Step], floors: [Floor]) -> Bool {
     and every at, floor in floors { is_exact(steps, at, floor, 100_000_000) }
 }
 
-// The request gets to the step, and it's one of the three kinds that can't be fitted.
+// Its floor is longer than its timeout or deadline, or for the start, the duration to fit in.
+spec fn is_too_short(found: Analysis, target: Int, at: Int) -> Bool {
+  step = found.system.steps.get(at) else return false
+  floor = floor_of(found.system.steps, at)
+  not is_within(floor, step.deadline)
+    or (step.kind is :call(_, policy) and not is_within(floor, policy.timeout))
+    or (at == found.start and floor > target)
+}
+
+// Some step that it waits for is too short, however far down, and even in another service.
+spec fn has_too_short_under(found: Analysis, target: Int, at: Int) -> Bool {
+  decreases at
+
+  step = found.system.steps.get(at) else return false
+  any part in step.parts {
+    part < at and (is_too_short(found, target, part) or has_too_short_under(found, target, part))
+  }
+}
+
+// The request gets to the step, and it's too short, or is unknown time where that can't be fitted.
 pub spec fn is_unfittable(found: Analysis, target: Int, at: Int) -> Bool {
   steps = found.system.steps
   step = steps.get(at) else return false
-  floor = floor_of(steps, at)
   makes_calls = any other in steps { other.service == step.service and other.kind is :call(_, _) }
   found.reaches[at] is not none
-    and (not is_within(floor, step.deadline)
-      or (step.kind is :call(_, policy) and not is_within(floor, policy.timeout))
-      or (at == found.start and floor > target)
+    and (is_too_short(found, target, at)
       or (is_unknown_time(step) and (step.service == steps[found.start].service or makes_calls)))
 }
 
