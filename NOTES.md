@@ -16,6 +16,7 @@ None.
 10. The report below the list of changes is the one that I'd get by making those changes in my file.
 11. With `--round`, each changed timeout is a whole multiple, unless rounding down would have taken it below its floor. Then it isn't rounded at all.
 12. Every limit that the chain cites as a cap is on the chain, and no shorter one is above that row.
+13. When `--fit` names a line as too short, nothing under that line is too short.
 
 ## Other rules that a user would notice
 - A step that ends exactly at a limit fits within it.
@@ -34,7 +35,8 @@ None.
 - A service takes only its steps' time.
 - `needs 0` is a need of nothing, so it replaces the default need. `needs none` is a bad duration.
 - For `--fit`, unknown time is still unknown under a deadline.
-- A floor above Go's largest duration can't be written, so the first line that can't be fitted may give it as an overflow.
+- A floor above Go's largest duration can't be written, so a refusal may give it as an overflow.
+- If several of a line's limits are too short, the refusal gives the first of its timeout, its deadline and the duration to fit in.
 - In the list of changes, a count has no commas, so that it can be copied into the file.
 - `--fit` is refused if its changes would make a total overflow, even in a service that the request never gets to. With `--round`, it's the rounded changes that count.
 - `--round` takes any duration above 0, even one that's under 1ms or longer than the duration to fit in.

@@ -109,10 +109,11 @@ With those changes, the request never waits longer than DURATION, no retry can b
 - **Shares.** If a service could overrun its budget, all its calls are cut to one share: the largest whole number of milliseconds that fits. So quick calls are left alone. Before that, each step or service with a deadline is fitted to it in the same way, innermost first.
 - **Cuts.** A call keeps as many attempts as fit in its share, with their pauses. If none fits, it keeps one, and its timeout becomes the longer of the share and its floor, provided that this shortens the attempt.
 
-These can't be fitted. The first such line is named, and there's no report:
-- a step whose timeout or deadline is shorter than its floor
-- a starting service whose floor is longer than DURATION
+These lines can't be fitted, and get no report:
+- one that's too short: its timeout or deadline, or for the starting service DURATION, is shorter than its floor
 - unknown time, except in a called service that makes no calls.
+
+A line that's too short is passed over if another that's too short is anywhere under it, even through calls. Unknown time doesn't count as too short. Of the remaining lines that can't be fitted, the first in the file is named.
 
 If the floor in the message would be within the limit in the message, were every default need 0, the message ends with `That counts a default need; add "needs" to calls to unknown time`.
 
@@ -150,7 +151,7 @@ The proofs cover the calculation. They begin once the file's lines have been rea
 With `--fit`:
 - **It works on the system, the duration and the rounding that you gave,** and its output ends with the report on the changed system.
 - **It only lowers.** Nothing changes but calls' timeouts and attempts. Neither goes up, and no timeout is lowered to 0 or below its floor, with or without `--round`.
-- **Floors are exact, and a file that can't be fitted is refused** at the first line on the request's way that can't be. Fitting refuses nothing else, unless the changed system has an overflow.
+- **Floors are exact, and a file that can't be fitted is refused** at the first line on the request's way that can't be and that has nothing too short under it. Fitting refuses nothing else, unless the changed system has an overflow.
 - **With `--round`, every timeout that changes is a whole multiple,** unless rounding it down would take it below its call's floor.
 - **The arithmetic for one call is right.** Given a share, a cut keeps just the retries that fit, and gives the timeout that's described above. Rounding takes a lowered timeout down to the nearest multiple, or leaves it as it was cut if that multiple is below the floor, and changes nothing else.
 

@@ -4,9 +4,7 @@ import ./blame { GiveUp, is_too_short }
 import ./cutoffs
 import ./cuts { Cut, Rounding, no_rounding }
 import ./durations { Bound, Nanos, millisecond, shorter }
-import ./floors {
-  Floor, are_exact, floor_of, holds_unknown_time, is_first_unfittable, is_unfittable,
-}
+import ./floors { Floor, are_exact, floor_of, holds_unknown_time, is_first_obstacle, is_unfittable }
 import ./policy { Policy }
 import ./problem { Problem }
 import ./runs { Loss, Run, can_be_lost, can_happen }
@@ -31,9 +29,9 @@ pub fn of(take before: Analysis, target: Nanos, rounding: Rounding = no_rounding
     result.before == old before and result.target == target and result.rounding == rounding
   }
 
-  // Nothing is refused but the first line that can't be fitted, or an overflow after the changes.
+  // Nothing is refused but the first line that's an obstacle, or an overflow after the changes.
   claim if fails Problem(problem) {
-    is_first_unfittable(old before, target, problem.line) or analysis.of failed _
+    is_first_obstacle(old before, target, problem.line) or analysis.of failed _
   }
 
   claim if succeeds {

@@ -6,6 +6,7 @@ import ./durations { Bound, Nanos, longer, millisecond, shorter, show }
 import ./limit { deadline_of, timeout_of }
 import ./policy { Policy }
 import ./problem { Problem }
+import ./routes { Route, leads_to }
 import ./runs { is_within, waited }
 import ./topology { Step, Topology }
 import ./waits { in_parallel, in_sequence, nanos_in }
@@ -78,12 +79,13 @@ fn is_unknown(step: Step) -> Bool {
   step.kind is :work(:unlimited) or (step.kind is :service(_) and step.parts.is_empty())
 }
 
-// Fails with the first line on the request's way that can't be fitted.
+// Fails with the first line on the request's way that can't be fitted, passing over any that has a
+// line under it that's too short.
 pub fn check(found: Analysis, floors: [Floor], target: Nanos) {
   proved require are_exact(found.system.steps, floors)
 
   claim fails == any at in 0..found.system.steps.size { is_unfittable(found, target, at) }
-  claim if fails Problem(problem) { is_first_unfittable(found, target, problem.line) }
+  claim if fails Problem(problem) { is_first_obstacle(found, target, problem.line) }
 
   // Nobody is sent to loosen a line while one under it is too short.
   claim if fails Problem(problem) {
@@ -99,22 +101,17 @@ pub fn check(found: Analysis, floors: [Floor], target: Nanos) {
     none
   }))
 
+  is_passed_over = have_too_short_under(found, floors, target)
   reached = found.reached_steps()
   for index, at in reached {
-    invariant every done in reached[..index] { not is_unfittable(found, target, done) }
+    invariant every done in reached[..index] { not is_obstacle(found, target, done) }
+
+    if is_passed_over[at] { continue }
+    if shortfall_at(found, floors, target, at) is some(shortfall) {
+      fail too_short(found.system, at, shortfall)
+    }
 
     step = steps[at]
-    floor = floors[at].time
-    for setting in [timeout_of(step), deadline_of(step)] {
-      if setting is some(limit) and floor.exceeds(:at_most(limit.nanos)) {
-        fail too_short(found.system, at, floor, "but its {limit.setting.name} is", limit.nanos)
-      }
-    }
-
-    if at == found.start and floor.exceeds(:at_most(target)) {
-      fail too_short(found.system, at, floor, "so it can't fit in", target)
-    }
-
     if is_unknown(step)
         and (step.service == steps[found.start].service or callers.has(step.service)) {
       fail Problem {
@@ -124,9 +121,57 @@ pub fn check(found: Analysis, floors: [Floor], target: Nanos) {
       }
     }
   }
+
+  prove every at in 0..steps.size { not is_unfittable(found, target, at) } by {
+    some_line_is_the_obstacle(found, target, at)
+  }
 }
 
-fn too_short(system: Topology, at: Size, floor: Bound, reason: Str, limit: Nanos) -> Problem {
+// A limit that's shorter than its step's floor. `reason` leads up to the limit in a message.
+data Shortfall { floor: Bound, reason: Text, limit: Nanos }
+
+fn shortfall_at(found: Analysis, floors: [Floor], target: Nanos, at: Size) -> Shortfall? {
+  proved require are_exact(found.system.steps, floors)
+
+  claim (result is not none) == is_too_short(found, target, at)
+
+  step = found.system.steps[at]
+  floor = floors[at].time
+  for setting in [timeout_of(step), deadline_of(step)] {
+    if setting is some(limit) and floor.exceeds(:at_most(limit.nanos)) {
+      return Shortfall { floor, reason: "but its {limit.setting.name} is", limit: limit.nanos }
+    }
+  }
+
+  if at == found.start and floor.exceeds(:at_most(target)) {
+    return Shortfall { floor, reason: "so it can't fit in", limit: target }
+  }
+
+  none
+}
+
+// For each step, whether any step under it is too short, even through calls.
+fn have_too_short_under(found: Analysis, floors: [Floor], target: Nanos) -> List<Bool> {
+  proved require are_exact(found.system.steps, floors)
+
+  claim result.size == found.system.steps.size
+  claim every at, answer in result { answer == has_too_short_under(found, target, at) }
+
+  var answers = List<Bool>()
+  for at, step in found.system.steps {
+    invariant answers.size == at
+    invariant every done, answer in answers { answer == has_too_short_under(found, target, done) }
+
+    answers.push(
+      step.parts.any(part => answers[part] or shortfall_at(found, floors, target, part) is not none)
+    )
+  }
+
+  answers
+}
+
+fn too_short(system: Topology, at: Size, shortfall: Shortfall) -> Problem {
+  Shortfall { floor, reason, limit } = shortfall
   step = system.steps[at]
   subject: Str = match step.kind {
     :service(name) => name
@@ -251,9 +296,13 @@ pub spec fn is_unfittable(found: Analysis, target: Int, at: Int) -> Bool {
       or (is_unknown_time(step) and (step.service == steps[found.start].service or makes_calls)))
 }
 
-pub spec fn is_first_unfittable(found: Analysis, target: Int, line: Int) -> Bool {
-  (any at, step in found.system.steps { step.line == line and is_unfittable(found, target, at) })
+spec fn is_obstacle(found: Analysis, target: Int, at: Int) -> Bool {
+  is_unfittable(found, target, at) and not has_too_short_under(found, target, at)
+}
+
+pub spec fn is_first_obstacle(found: Analysis, target: Int, line: Int) -> Bool {
+  (any at, step in found.system.steps { step.line == line and is_obstacle(found, target, at) })
     and every at, step in found.system.steps {
-      if is_unfittable(found, target, at) { line <= step.line }
+      if is_obstacle(found, target, at) { line <= step.line }
     }
 }

@@ -92,6 +92,14 @@ test "the first line in the file is named, of those that the request gets to" {
   expect refusal(text + "service a\n work 1s") == "accepted"
 }
 
+test "a line is passed over for one that's too short far under it, but not for unknown time" {
+  above = "service a\n call b\nservice b\n parallel\n  call c\nservice c\n"
+  expect refusal(above + " work 2s deadline 1s", "1s").starts_with("7: ")
+  expect refusal(above + " work unknown\n call d needs 2s\nservice d", "1s").starts_with("1: ")
+  expect refusal(above + " work unknown\n call d needs 2s timeout 1s\nservice d", "1s")
+    .starts_with("7: c has unknown time")
+}
+
 test "floors that overflow are refused, but not in a service that the request never gets to" {
   calls = " call b needs 2000000h\n call b needs 2000000h\nservice b"
   expect refusal("service a\n" + calls, "2562047h47m16.854775807s")
