@@ -47,3 +47,6 @@ expect_text out 'one way to fit'
 expect_text out 'needs 800ms'
 expect_text out '--round DURATION'
 expect_text out 'rounded down'
+
+expect_exit 3 sh -c '"$PROGRAM" --help > /dev/full'
+expect_text err 'the output is incomplete'
