@@ -166,6 +166,10 @@ fn main() -> u8 {
   claim if calculate failed _ { print never called and result != 0 }
   claim never uses Stdout except [print, cli.read, cli.report]
 
+  // Whatever was asked for, the program only ends with 0 once `print` has seen it written.
+  claim if result == 0 { print(_) returned 0 }
+  claim Exit.quit never called
+
   options = cli.read<Options>("timeout-budget") catch e { return cli.report(e) }
   target = parse_duration_option(options.fit) catch _ {
     return io.report(
