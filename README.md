@@ -87,7 +87,7 @@ A table of every level follows, with each step's wait and requests. A wait there
 
 A cap in that table covers every path to the step. A cap in the chain speaks only of the chain's path: it's the shortest limit above that row on the chain. Of equals, it names the nearest, and a call's timeout before its deadline.
 
-A bad or negative duration, a circular call or a total that overflows prints `FILE:LINE:` and what's wrong, and no report. The exit code is 0 for a report (even an unbounded one), 1 for a mistake in the file or a line that can't be fitted, 2 for a wrong option or an unreadable file, and 3 if the report couldn't be written. If a pipe is closed early, as by `| head`, it ends quietly with 141.
+A bad or negative duration, a circular call or a total that overflows prints `FILE:LINE:` and what's wrong, and no report. The exit code is 0 for a report (even an unbounded one), 1 for a mistake in the file or a line that can't be fitted, 2 for a wrong option or an unreadable file, and 3 if the report, the example or the help couldn't be written. If a pipe is closed early, as by `| head`, it ends quietly with 141.
 
 ## What to set
 `--fit DURATION` lists timeouts and retries to lower, and then prints the usual report as if the file had those changes. The file itself is untouched. It works with `--from`, and only considers the services that the request gets to.

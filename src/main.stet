@@ -170,7 +170,11 @@ fn main() -> u8 {
   claim if result == 0 { print(_) returned 0 }
   claim Exit.quit never called
 
-  options = cli.read<Options>("timeout-budget") catch e { return cli.report(e) }
+  options = cli.read<Options>("timeout-budget", prints_help: false) catch e {
+    if e.reason is :help { return print(e.help.map(line => "{line}\n").join("")) }
+    return cli.report(e)
+  }
+
   target = parse_duration_option(options.fit) catch _ {
     return io.report(
       2,
