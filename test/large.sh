@@ -62,6 +62,19 @@ expect_line 'A request to s0 can wait up to 2m.'
 expect_line '  line 300000: s99999 to s100000: timeout 1h -> 40s'
 expect_line 'A request to s0 can wait up to 2m20s.'
 
+# Every timeout in this chain is too short, so all but the last are passed over. That one is also
+# the nearest of 100,000 equal caps.
+awk 'BEGIN {
+  for (i = 0; i < 100000; i++) printf "service s%d\n  call s%d timeout 50ms\n", i, i + 1
+  print "service s100000\n  call db\nservice db"
+}' > short
+code=0
+"$PROGRAM" short --fit 1h 2> out || code=$?
+test "$code" = 1
+grep -q '^short:200000: this call needs at least 100ms, .* That counts a default need' out
+"$PROGRAM" short | sed -n '/^THE CHAIN/,/^$/p' > out
+grep -q 'service db .* capped by the 50ms timeout on line 200000$' out
+
 # Each of 100,000 services has a billion retries to cut.
 awk 'BEGIN {
   print "service api\n  parallel"
