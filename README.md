@@ -168,9 +168,10 @@ On random systems, which are planned first and then written out in varied spelli
 - Refusing a bad or negative duration, an unknown service or a circular call, and the line that's named. These are planted at each step in turn.
 - The text that's printed: putting the headlines and tables together, the "why" column, the sentences on who gives up and on retries, and the notes. They're compared with a model that plays out the plan attempt by attempt.
 - Which changes `--fit` chooses, with and without `--round`, and how it lists them. They're compared with a slow model that tries each share in turn. The report below the list is compared with the one for a file that has those edits.
+- What a refusal from `--fit` says: the floor, the limit, and whether a default need is the obstacle. It's compared with that model too.
 
 Writing a duration as text, such as `12.75s`, is tested by having Go read it back. The proofs about the report take it as given, along with the function that replaces control characters in each line.
 
 Every kind of white space is tried inside a line, and so is every short run of quotes and punctuation. None may hide a step or a setting.
 
-Examples test Go's parser and the code that calls it, the other mistakes in a file, the wording of errors, and the exit codes. A script runs the built program on 100,000 services, with `--fit` on a billion retries in each, and with `--round` on a chain of them.
+Examples test Go's parser and the code that calls it, the other mistakes in a file, the wording of errors, and the exit codes. A script runs the built program on 100,000 services, with `--fit` on a billion retries in each, and with `--round` and a refusal on a chain of them.

@@ -1,4 +1,5 @@
 # Reviews
+The owner has settled all seven questions below. The program was changed for 1, 4, 6 and 7, and stays as it was for 2, 3 and 5.
 
 ## 2027-01-06, at 18d4b43
 **No bug found.**
