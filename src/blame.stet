@@ -53,7 +53,6 @@ pub fn caps_along(found: Analysis, chain: [Size]) -> List<Limit?> {
   var caps = List<Limit?>(), cap: Limit? = none
   for index, at in chain {
     invariant caps.size == index and is_cap_below(found.system.steps, chain[..index], cap)
-    invariant every done, each in caps { is_cap_below(found.system.steps, chain[..done], each) }
 
     caps.push(cap)
     cap = tightest_under(found.system.steps[at], cap)

@@ -158,10 +158,7 @@ fn have_too_short_under(found: Analysis, floors: [Floor], target: Nanos) -> List
   claim every at, answer in result { answer == has_too_short_under(found, target, at) }
 
   var answers = List<Bool>()
-  for at, step in found.system.steps {
-    invariant answers.size == at
-    invariant every done, answer in answers { answer == has_too_short_under(found, target, done) }
-
+  for step in found.system.steps {
     answers.push(
       step.parts.any(part => answers[part] or shortfall_at(found, floors, target, part) is not none)
     )

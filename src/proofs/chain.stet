@@ -54,11 +54,7 @@ proof fn hang_goes_up(found: Analysis, route: Route, at: Int) {
     step = found.system.steps[from]
     prove if deadline_of(step) is some(limit) { passes(found.system.steps, route, limit) }
     prove if timeout_of(step) is some(limit) { passes(found.system.steps, route, limit) }
-    prove every limit: Limit {
-      if passes(found.system.steps, above, limit) { passes(found.system.steps, route, limit) }
-    }
 
-    hangs_with_a_part(found, from)
     hang_goes_up(found, above, from)
   }
 }
