@@ -2,7 +2,7 @@
 import printf
 import unicode
 import ./analysis { Analysis }
-import ./blame { GiveUp, is_cap_below }
+import ./blame { GiveUp, is_cap_below, is_none_just_if_unbounded }
 import ./cutoffs { Cutoff }
 import ./durations { show }
 import ./limit { Limit }
@@ -106,21 +106,33 @@ fn chain_table(found: Analysis) -> List<Text> {
 
 fn chain_rows(found: Analysis) -> List<List<Text>> {
   spec slowest = blame.slowest_chain(found)
+  spec cited = blame.caps_along(found, slowest)
   claim result.size == slowest.size and every index, at in slowest {
-    any cap: Limit? {
-      is_cap_below(found.system.steps, slowest[..index], cap)
-        and gives_wait(found, at, cap, result[index])
-    }
+    is_cap_below(found.system.steps, slowest[..index], cited[index])
+      and gives_wait(found, at, cited[index], result[index])
   }
 
   chain = blame.slowest_chain(found)
   caps = blame.caps_along(found, chain)
-  List.filled_by(chain.size, index => {
-    (at, cap) = (chain[index], caps[index])
-    step = found.system.steps[at]
-    name = if step.kind is :service(_) { step_name(step) } else { "  {step_name(step)}" }
-    ["{step.line}", name, wait_at(found, at, cap), reason_at(found, at, cap)]
-  })
+  var rows = List<List<Text>>()
+  for index, at in chain {
+    invariant rows.size == index
+    invariant every done, row in rows { gives_wait(found, chain[done], caps[done], row) }
+
+    rows.push(chain_row(found, at, caps[index]))
+  }
+
+  rows
+}
+
+fn chain_row(found: Analysis, at: Size, cap: Limit?) -> List<Text> {
+  proved require is_none_just_if_unbounded(found, at, cap)
+
+  claim gives_wait(found, at, cap, result)
+
+  step = found.system.steps[at]
+  name = if step.kind is :service(_) { step_name(step) } else { "  {step_name(step)}" }
+  ["{step.line}", name, wait_at(found, at, cap), reason_at(found, at, cap)]
 }
 
 // The row has the step's line in its first cell, and that step's wait in its third.
