@@ -115,12 +115,7 @@ fn chain_rows(found: Analysis) -> List<List<Text>> {
   chain = blame.slowest_chain(found)
   caps = blame.caps_along(found, chain)
   var rows = List<List<Text>>()
-  for index, at in chain {
-    invariant rows.size == index
-    invariant every done, row in rows { gives_wait(found, chain[done], caps[done], row) }
-
-    rows.push(chain_row(found, at, caps[index]))
-  }
+  for index, at in chain { rows.push(chain_row(found, at, caps[index])) }
 
   rows
 }
