@@ -1,12 +1,12 @@
 // These tests run the real main, with the real Go code, on a simulated machine.
-import server/scenarios { CommandResult, run_command }
+import server/scenarios { CommandResult, run_command, write_file }
 import ./fit_model
 import ./plans { Plan }
 import ./printed
 
 const example_report: [u8] = embed "../test/example.out"
 
-fn with_tool(scene: fn()) {
+pub fn with_tool(scene: fn()) {
   bad = "service a\n\tcall b timeout -1s\nservice b\n"
   scenarios.run(main, autostart: false, files: [("bad", bad)], scene)
 }
@@ -58,6 +58,39 @@ test "a mistake stops the calculation, and its line is shown" with scenarios {
 
     latin_1 = concat(["service a\n work 5", [0xb5], "s"])
     expect run_command("-", input: latin_1).stderr.starts_with("standard input:2: this isn't UTF-8")
+  })
+}
+
+test "a mistake is given with its file's name and its line" with scenarios {
+  with_tool(
+    () => for (text, start) in [
+      (
+        "service api\n  call db timeout 2s retries 2 pause 100ms, -200ms\nservice db\n",
+        "2: pause can't be negative",
+      ),
+      ("service api\n  work 20ms\n  call db timeout 30\nservice db\n", "3: bad timeout"),
+      (
+        "service api\n  call orders timeout 2s\nservice orders\n  call stock timeout 1s\nservice stock\n  call orders timeout 500ms\n",
+        "6: circular call",
+      ),
+      (
+        "service api deadline 10s\n  call db timeout 1000000h retries 2\nservice db\n",
+        "2: overflow",
+      ),
+    ] {
+      write_file("calls.txt", text)
+      result = run_command("calls.txt")
+      expect result.exit_code == 1 and result.stdout == ""
+      expect result.stderr.starts_with("calls.txt:{start}")
+    }
+  )
+}
+
+test "a --from that isn't in the file ends with 2" with scenarios {
+  with_tool(() => {
+    write_file("calls.txt", "service api\n  call db timeout 1s\nservice db\n")
+    expect run_command("calls.txt --from orders")
+      == CommandResult { exit_code: 2, stderr: "timeout-budget: there's no service named orders\n" }
   })
 }
 
