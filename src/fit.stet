@@ -4,9 +4,10 @@ import ./blame { GiveUp, is_too_short }
 import ./cutoffs
 import ./cuts { Cut, Rounding, no_rounding }
 import ./durations { Bound, Nanos, millisecond, shorter }
-import ./floors { Floor, are_exact, floor_of, holds_unknown_time, is_first_obstacle, is_unfittable }
+import ./floors { Floor, are_exact, floor_of, holds_unknown_time }
 import ./policy { Policy }
 import ./problem { Problem }
+import ./refusals { is_first_obstacle, is_unfittable }
 import ./runs { Loss, Run, can_be_lost, can_happen }
 import ./statement { Spelling }
 import ./topology { Step, Topology }
@@ -39,7 +40,7 @@ pub fn of(take before: Analysis, target: Nanos, rounding: Rounding = no_rounding
   }
 
   least = floors.of(before.system)
-  floors.check(before, least, target)
+  refusals.check(before, least, target)
 
   // A service that the request never gets to may retry a call that could hang before. That total
   // had no limit, and now it has one that can overflow.
