@@ -28,9 +28,9 @@ fn is_unknown(step: Planned) -> Bool {
   step.action == :work(forever) or (step.action is :service and step.parts.is_empty())
 }
 
-pub fn floor(plan: Plan, line: Int, usual_need: Int = 100 * ms) -> Int {
+pub fn floor(plan: Plan, line: Int, default_need: Int = 100 * ms) -> Int {
   step = plan.step(line)
-  below = step.parts.map(part => floor(plan, part, usual_need))
+  below = step.parts.map(part => floor(plan, part, default_need))
   match step.action {
     :work(time) => if time == forever { 0 } else { time }
     :service | :sequence => below.sum()
@@ -38,7 +38,7 @@ pub fn floor(plan: Plan, line: Int, usual_need: Int = 100 * ms) -> Int {
     :call(name) => {
       is_to_unknown = plan.steps.any((_, other) => other.service == name and is_unknown(other))
       own_limit = min(step.timeout, step.deadline)
-      needs = step.needs else if is_to_unknown { min(usual_need, own_limit) } else { 0 }
+      needs = step.needs else if is_to_unknown { min(default_need, own_limit) } else { 0 }
       max(max(ms, needs), below[0])
     }
   }
@@ -56,7 +56,7 @@ fn too_short(request: Request, line: Int) -> Text? {
   ].first_where(((_, time)) => time < least)
 
   ending = " needs at least {show(least)}, {words} {show(limit)}"
-  if floor(plan, line, usual_need: 0) > limit { return ending }
+  if floor(plan, line, default_need: 0) > limit { return ending }
   ending + ". That counts a default need; add \"needs\" to calls to unknown time"
 }
 

@@ -3,7 +3,7 @@ part proofs/refusals
 
 import ./analysis { Analysis }
 import ./durations { Bound, Nanos, show }
-import ./floors { Floor, are_exact, assuming, floor_of, is_unknown, is_unknown_time }
+import ./floors { Floor, are_exact, floor_of, is_unknown, is_unknown_time }
 import ./limit { deadline_of, timeout_of }
 import ./problem { Problem }
 import ./routes { Route, leads_to }
@@ -112,7 +112,7 @@ fn too_short(system: Topology, at: Size, shortfall: Shortfall) -> Problem {
     :unlimited => "overflow: {subject} needs at least 292 years, {reason} {show(limit)}"
   }
 
-  if not assuming(system, 0)[at].time.exceeds(:at_most(limit)) {
+  if not floors.without_default_needs(system)[at].time.exceeds(:at_most(limit)) {
     message.add(". That counts a default need; add \"needs\" to calls to unknown time")
   }
 

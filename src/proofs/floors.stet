@@ -17,13 +17,13 @@ proof fn sum_is_exact(times: [Bound], exact: [Int]) {
   }
 }
 
-proof fn each_part_floor(system: Topology, at: Int, count: Int, assumed: Int) {
+proof fn each_part_floor(system: Topology, at: Int, count: Int, default_need: Int) {
   require 0 <= at < system.steps.size, 0 <= count <= system.steps[at].parts.size
 
   claim every i, part in system.steps[at].parts[..count] {
-    floors_of_parts(system.steps, at, count, assumed)[i]
-      == floor_assuming(system.steps, part, assumed)
+    floors_of_parts(system.steps, at, count, default_need)[i]
+      == floor_with_default_need(system.steps, part, default_need)
   }
 
-  if count > 0 { each_part_floor(system, at, count - 1, assumed) }
+  if count > 0 { each_part_floor(system, at, count - 1, default_need) }
 }
