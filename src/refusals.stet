@@ -4,11 +4,19 @@ part proofs/refusals
 import ./analysis { Analysis }
 import ./durations { Bound, Nanos, show }
 import ./floors { Floor, are_exact, floor_of, is_unknown, is_unknown_time }
-import ./limit { deadline_of, timeout_of }
+import ./limit { Setting, deadline_of, timeout_of }
 import ./problem { Problem }
 import ./routes { Route, leads_to }
 import ./runs { is_within }
 import ./topology { Topology }
+
+type Reason = too_short(Shortfall) | unknown_time
+
+// A limit that's shorter than its step's floor.
+data Shortfall { floor: Bound, limit: Nanos, source: Source }
+
+// Where a limit comes from: a setting on the step's line, or the duration to fit in.
+type Source = setting(Setting) | target
 
 // Fails with the first line on the request's way that can't be fitted, passing over any that has a
 // line under it that's too short.
@@ -38,18 +46,14 @@ pub fn check(found: Analysis, floors: [Floor], target: Nanos) {
     invariant every done in reached[..index] { not is_obstacle(found, target, done) }
 
     if is_passed_over[at] { continue }
+    step = steps[at]
     if shortfall_at(found, floors, target, at) is some(shortfall) {
-      fail too_short(found.system, at, shortfall)
+      fail Problem { line: step.line, message: explain(found.system, at, :too_short(shortfall)) }
     }
 
-    step = steps[at]
     if is_unknown(step)
         and (step.service == steps[found.start].service or callers.has(step.service)) {
-      fail Problem {
-        line: step.line,
-        message: "{step.service} has unknown time, which can only be fitted in a called service "
-          + "that makes no calls. Say how long it takes, as in \"work 50ms\"",
-      }
+      fail Problem { line: step.line, message: explain(found.system, at, :unknown_time) }
     }
   }
 
@@ -57,9 +61,6 @@ pub fn check(found: Analysis, floors: [Floor], target: Nanos) {
     some_line_is_the_obstacle(found, target, at)
   }
 }
-
-// A limit that's shorter than its step's floor. `reason` leads up to the limit in a message.
-data Shortfall { floor: Bound, reason: Text, limit: Nanos }
 
 fn shortfall_at(found: Analysis, floors: [Floor], target: Nanos, at: Size) -> Shortfall? {
   proved require are_exact(found.system.steps, floors)
@@ -70,12 +71,12 @@ fn shortfall_at(found: Analysis, floors: [Floor], target: Nanos, at: Size) -> Sh
   floor = floors[at].time
   for setting in [timeout_of(step), deadline_of(step)] {
     if setting is some(limit) and floor.exceeds(:at_most(limit.nanos)) {
-      return Shortfall { floor, reason: "but its {limit.setting.name} is", limit: limit.nanos }
+      return Shortfall { floor, limit: limit.nanos, source: :setting(limit.setting) }
     }
   }
 
   if at == found.start and floor.exceeds(:at_most(target)) {
-    return Shortfall { floor, reason: "so it can't fit in", limit: target }
+    return Shortfall { floor, limit: target, source: :target }
   }
 
   none
@@ -98,9 +99,14 @@ fn have_too_short_under(found: Analysis, floors: [Floor], target: Nanos) -> List
   answers
 }
 
-fn too_short(system: Topology, at: Size, shortfall: Shortfall) -> Problem {
-  Shortfall { floor, reason, limit } = shortfall
+fn explain(system: Topology, at: Size, reason: Reason) -> Text {
   step = system.steps[at]
+  Shortfall { floor, limit, source } = match reason {
+    :too_short(shortfall) => shortfall
+    :unknown_time => return "{step.service} has unknown time, which can only be fitted in a called "
+      + "service that makes no calls. Say how long it takes, as in \"work 50ms\""
+  }
+
   subject: Str = match step.kind {
     :service(name) => name
     :call(_, _) => "this call"
@@ -108,15 +114,20 @@ fn too_short(system: Topology, at: Size, shortfall: Shortfall) -> Problem {
   }
 
   var message: Text = match floor {
-    :at_most(nanos) => "{subject} needs at least {show(nanos)}, {reason} {show(limit)}"
-    :unlimited => "overflow: {subject} needs at least 292 years, {reason} {show(limit)}"
+    :at_most(nanos) => "{subject} needs at least {show(nanos)}"
+    :unlimited => "overflow: {subject} needs at least 292 years"
+  }
+
+  match source {
+    :setting(setting) => message.add(", but its {setting.name} is {show(limit)}")
+    :target => message.add(", so it can't fit in {show(limit)}")
   }
 
   if not floors.without_default_needs(system)[at].time.exceeds(:at_most(limit)) {
     message.add(". That counts a default need; add \"needs\" to calls to unknown time")
   }
 
-  Problem { line: step.line, message }
+  message
 }
 
 // Its floor is longer than its timeout or deadline, or for the start, the duration to fit in.
