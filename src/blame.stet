@@ -69,7 +69,7 @@ pub fn caps_along(found: Analysis, chain: [Size]) -> List<Limit?> {
 pub data GiveUp { at: Size, limit: Limit, needed: Bound }
 
 pub fn give_ups(found: Analysis) -> List<GiveUp> {
-  claim every give_up: GiveUp { result.has(give_up) == is_too_short(found, give_up) }
+  claim every give_up: GiveUp { result.has(give_up) == gives_up_first(found, give_up) }
 
   // If the request gets to a call whose answer can come after its timeout, that call is listed.
   claim every at, step in found.system.steps {
@@ -167,7 +167,7 @@ spec fn is_on(steps: [Step], at: Int, limit: Limit) -> Bool {
 }
 
 // The request gets to the step, which has that limit, and what the limit covers can outlast it.
-pub spec fn is_too_short(found: Analysis, give_up: GiveUp) -> Bool {
+pub spec fn gives_up_first(found: Analysis, give_up: GiveUp) -> Bool {
   is_limit_of(found, give_up)
     and found.reaches[give_up.at] is not none
     and not (give_up.needed is :at_most(needed) and needed <= give_up.limit.nanos)

@@ -52,7 +52,7 @@ pub fn find(found: Analysis) -> List<Cutoff> {
   cutoffs
 }
 
-// The first kind of finding points to the limit that's too short for a call. The second would
+// The first kind of finding points to the limit that a call doesn't fit in. The second would
 // bury it, since a deadline that ends during a caller's retry cuts off everything below. So that's
 // only added where it loses more retries.
 fn cutoffs_at(found: Analysis, at: Size, early: Budget?, late: Budget?) -> List<Cutoff> {

@@ -1,6 +1,6 @@
 // Lowers timeouts and retries until a request fits in a given time.
 import ./analysis { Analysis }
-import ./blame { GiveUp, is_too_short }
+import ./blame { GiveUp, gives_up_first }
 import ./cutoffs
 import ./cuts { Cut, Rounding, no_rounding }
 import ./durations { Bound, Nanos, millisecond, shorter }
@@ -167,8 +167,8 @@ fn Draft.cut_at(self, call: Size, policy: Policy, share: Bound) -> Cut {
 
 fn Draft.service_wait(self, call: Size) -> Bound { @before.timings[@steps[call].parts[0]].wait }
 
-// However the request goes, it ends in time, no retry is unfinished when a limit ends, and a limit
-// is only too short for unknown time.
+// However the request goes, it ends in time, no retry is unfinished when a limit ends, and a caller
+// only gives up first on unknown time.
 pub spec fn keeps_promises(found: Analysis, target: Int) -> Bool {
   steps = found.system.steps
   (every run: Run {
@@ -178,7 +178,7 @@ pub spec fn keeps_promises(found: Analysis, target: Int) -> Bool {
       loss.attempt == 1 or not can_be_lost(steps, found.start, loss)
     })
     and every give_up: GiveUp {
-      if is_too_short(found, give_up) {
+      if gives_up_first(found, give_up) {
         holds_unknown_time(steps, match give_up.limit.setting {
           :timeout => steps[give_up.at].parts[0]
           :deadline => give_up.at

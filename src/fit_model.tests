@@ -45,7 +45,7 @@ pub fn floor(plan: Plan, line: Int, default_need: Int = 100 * ms) -> Int {
 }
 
 // What to say of the line, if one of its limits is shorter than its floor.
-fn too_short(request: Request, line: Int) -> Text? {
+fn shortfall_message(request: Request, line: Int) -> Text? {
   plan = request.plan
   step = plan.step(line)
   least = floor(plan, line)
@@ -73,8 +73,11 @@ pub fn refusal(request: Request) -> Refusal? {
   plan = request.plan
   for line, step in plan.steps {
     if not is_reached(plan, line) { continue }
-    if too_short(request, line) is some(ending) {
-      if lines_under(plan, line).any(below => too_short(request, below) is not none) { continue }
+    if shortfall_message(request, line) is some(ending) {
+      if lines_under(plan, line).any(below => shortfall_message(request, below) is not none) {
+        continue
+      }
+
       return Refusal { line, ending }
     }
 

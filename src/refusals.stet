@@ -40,7 +40,7 @@ pub fn check(found: Analysis, floors: [Floor], target: Nanos) {
     none
   }))
 
-  is_passed_over = have_too_short_under(found, floors, target)
+  is_passed_over = steps_to_pass_over(found, floors, target)
   reached = found.reached_steps()
   for index, at in reached {
     invariant every done in reached[..index] { not is_obstacle(found, target, done) }
@@ -83,7 +83,7 @@ fn shortfall_at(found: Analysis, floors: [Floor], target: Nanos, at: Size) -> Sh
 }
 
 // For each step, whether any step under it is too short, even through calls.
-fn have_too_short_under(found: Analysis, floors: [Floor], target: Nanos) -> List<Bool> {
+fn steps_to_pass_over(found: Analysis, floors: [Floor], target: Nanos) -> List<Bool> {
   proved require are_exact(found.system.steps, floors)
 
   claim result.size == found.system.steps.size
