@@ -46,13 +46,15 @@ fn slowest_part(found: Analysis, at: Size) -> Size? {
 pub fn caps_along(found: Analysis, chain: [Size]) -> List<Limit?> {
   proved require is_slowest_chain(found, chain)
 
-  claim result.size == chain.size
-    and every index, cap in result { is_cap_below(found.system.steps, chain[..index], cap) }
+  claim result.size == chain.size and every index, cap in result {
+    is_shortest_limit_on(found.system.steps, chain[..index], cap)
+  }
+
   claim every index, cap in result { is_none_just_if_unbounded(found, chain[index], cap) }
 
   var caps = List<Limit?>(), cap: Limit? = none
   for index, at in chain {
-    invariant caps.size == index and is_cap_below(found.system.steps, chain[..index], cap)
+    invariant caps.size == index and is_shortest_limit_on(found.system.steps, chain[..index], cap)
 
     caps.push(cap)
     cap = tightest_under(found.system.steps[at], cap)
@@ -135,9 +137,9 @@ spec fn is_first_slowest(found: Analysis, parts: [Size], slowest: Int) -> Bool {
   }
 }
 
-// It's the shortest limit on these steps, or none if they have none. Of equals, it's the last
-// step's, and a timeout before a deadline.
-pub spec fn is_cap_below(steps: [Step], above: [Size], cap: Limit?) -> Bool {
+// The cap is the shortest limit on the steps in `above`, or none if they have none. Of equals, it's
+// the last step's, and a timeout before a deadline.
+pub spec fn is_shortest_limit_on(steps: [Step], above: [Size], cap: Limit?) -> Bool {
   limit = cap else return every at in above {
     every other: Limit { not is_on(steps, at, other) }
   }

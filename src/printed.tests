@@ -96,12 +96,12 @@ fn Played.check_chain(self, table: [Text]) {
   chain = @chain()
   expect table.size == 1 + chain.size
   for index, line in chain {
-    @check_row(table[index + 1], line, @cap_below(chain[..index]), has_requests: false)
+    @check_row(table[index + 1], line, @shortest_limit_on(chain[..index]), has_requests: false)
   }
 }
 
 // The shortest limit on these lines. Of equals, it's the nearest, and a timeout before a deadline.
-fn Played.cap_below(self, lines: [Int]) -> Cap {
+fn Played.shortest_limit_on(self, lines: [Int]) -> Cap {
   var cap = Cap {}
   for line in lines.reversed() {
     step = @plan.step(line)

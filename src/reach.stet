@@ -15,7 +15,7 @@ pub data Reach {
 
   // The limit above the step that ends the wait for it, on the path with the most patient callers.
   // It's none if any path has no limit.
-  ceiling: Limit?,
+  cap: Limit?,
 }
 
 // Returns a Reach for each of the system's steps, or none for a step that the request never gets
@@ -29,11 +29,11 @@ pub fn from_start(system: Topology, start: Size) -> List<Reach?> {
   // It only refuses a count that doesn't fit, and it names that count's line.
   claim if fails Problem(problem) { has_too_many_on(system.steps, start, problem.line) }
 
-  // Each depth and each ceiling is the worst of all the routes from the start to its step.
+  // Each depth and each cap is the worst of all the routes from the start to its step.
   claim if succeeds { sums_up_routes(system.steps, start, result) }
 
   var reaches = List<Reach?>.filled(system.steps.size, none)
-  reaches[start] = Reach { runs: 1, hops: 0, ceiling: none }
+  reaches[start] = Reach { runs: 1, hops: 0, cap: none }
   proof the_start_is_summed_up(system.steps, start, reaches)
   for at in reverse 0..system.steps.size {
     // Every route through the steps that are done has been summed up.
@@ -90,9 +90,9 @@ fn pass_down(system: Topology, at: Size, edit reaches: List<Reach?>) {
 
 // What each of a step's parts gets from it. Returns none if the count overflows.
 fn passed_down(step: Step, reach: Reach) -> Reach? {
-  ceiling = tightest_under(step, reach.ceiling)
-  :call(_, policy) = step.kind else return Reach { ..reach, ceiling }
-  Reach { runs: try reach.runs.checked_mul(policy.attempts), hops: reach.hops + 1, ceiling }
+  cap = tightest_under(step, reach.cap)
+  :call(_, policy) = step.kind else return Reach { ..reach, cap }
+  Reach { runs: try reach.runs.checked_mul(policy.attempts), hops: reach.hops + 1, cap }
 }
 
 // Adds one more caller of a service. Returns none if the count overflows.
@@ -101,7 +101,7 @@ fn combined(earlier: Reach?, added: Reach) -> Reach? {
   Reach {
     runs: try other.runs.checked_add(added.runs),
     hops: max(other.hops, added.hops),
-    ceiling: looser(other.ceiling, added.ceiling),
+    cap: looser(other.cap, added.cap),
   }
 }
 
@@ -182,7 +182,7 @@ pub spec fn sums_up_routes(steps: [Step], start: Int, reaches: [Reach?]) -> Bool
 pub spec fn covers(steps: [Step], found: Reach?, route: Route) -> Bool {
   reach = found else return false
   calls_on(steps, route) <= reach.hops
-    and if reach.ceiling is some(limit) { gives_up_within(steps, route, limit.nanos) } else { true }
+    and if reach.cap is some(limit) { gives_up_within(steps, route, limit.nanos) } else { true }
 }
 
 // Some route to the step is that deep, and some route is that patient.
@@ -191,7 +191,7 @@ pub spec fn is_attained(steps: [Step], start: Int, at: Int, reach: Reach) -> Boo
     leads_to(steps, start, route, at) and calls_on(steps, route) == reach.hops
   })
     and any route: Route {
-      leads_to(steps, start, route, at) and is_tightest(steps, route, reach.ceiling)
+      leads_to(steps, start, route, at) and is_tightest(steps, route, reach.cap)
     }
 }
 

@@ -19,14 +19,14 @@ fn reach_of(text: Str, name: Str) -> Reach? {
 }
 
 test "retries multiply along a path, and paths add up" {
-  ceiling = Limit { setting: :deadline, nanos: 3_000_000_000, line: 4 }
-  expect reach_of(diamond, "db") == Reach { runs: 3 * 4 + 2, hops: 2, ceiling }
+  cap = Limit { setting: :deadline, nanos: 3_000_000_000, line: 4 }
+  expect reach_of(diamond, "db") == Reach { runs: 3 * 4 + 2, hops: 2, cap }
   expect reach_of(diamond, "spare") is none
 }
 
-test "one path with no limit leaves a shared service with no ceiling" {
+test "one path with no limit leaves a shared service with no cap" {
   calls = each(" call b timeout 1s\n call b", " call b\n call b timeout 1s")
-  expect reach_of("service a\n{calls}\nservice b", "b") == Reach { runs: 2, hops: 1, ceiling: none }
+  expect reach_of("service a\n{calls}\nservice b", "b") == Reach { runs: 2, hops: 1, cap: none }
 }
 
 test "services that are equally deep are all the deepest" {
@@ -42,7 +42,7 @@ test "a count that overflows names the call that multiplies it, or the service w
   expect reach_of(sum, "b") fails Problem { line: 4, .. }
 }
 
-test "counts, depths and ceilings are those that the model's request sees" (seed: u64) {
+test "counts, depths and caps are those that the model's request sees" (seed: u64) {
   plan = plans.random_plan(seed)
   found = model.analyze(plan)
   visits = model.play(plan)
@@ -52,6 +52,6 @@ test "counts, depths and ceilings are those that the model's request sees" (seed
     reach = found.reaches[at] else continue
     expect reach.runs == seen.size
     expect reach.hops == seen.map(visit => visit.above.hops).max()
-    expect (reach.ceiling?.nanos else plans.forever) == seen.map(visit => visit.above.limit).max()
+    expect (reach.cap?.nanos else plans.forever) == seen.map(visit => visit.above.limit).max()
   }
 }

@@ -2,7 +2,7 @@
 import printf
 import unicode
 import ./analysis { Analysis }
-import ./blame { GiveUp, is_cap_below, is_none_just_if_unbounded }
+import ./blame { GiveUp, is_shortest_limit_on, is_none_just_if_unbounded }
 import ./cutoffs { Cutoff }
 import ./durations { show }
 import ./limit { Limit }
@@ -108,7 +108,7 @@ fn chain_rows(found: Analysis) -> List<List<Text>> {
   spec slowest = blame.slowest_chain(found)
   spec cited = blame.caps_along(found, slowest)
   claim result.size == slowest.size and every index, at in slowest {
-    is_cap_below(found.system.steps, slowest[..index], cited[index])
+    is_shortest_limit_on(found.system.steps, slowest[..index], cited[index])
       and gives_wait(found, at, cited[index], result[index])
   }
 
@@ -192,14 +192,14 @@ fn level_table(found: Analysis) -> List<Text> {
 fn level_rows(found: Analysis) -> List<List<Text>> {
   spec reached = found.reached_steps()
   claim result.size == reached.size and every index, at in reached {
-    gives_wait(found, at, found.reaches[at]?.ceiling, result[index])
+    gives_wait(found, at, found.reaches[at]?.cap, result[index])
       and is_count_text(found, at, result[index][3])
   }
 
   found.reached_steps().map(at => {
     step = found.system.steps[at]
     name = "  ".repeat(step.depth) + step_name(step)
-    cap = found.reach_of(at).ceiling
+    cap = found.reach_of(at).cap
     [
       "{step.line}",
       name,

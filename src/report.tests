@@ -102,7 +102,7 @@ test "a step is unbounded just when the model could wait for it forever" (seed: 
   visits = model.play(plan)
   for at in found.reached_steps() {
     seen = visits.filter(visit => visit.line == found.system.steps[at].line)
-    expect (wait_at(found, at, found.reach_of(at).ceiling) == "unbounded")
+    expect (wait_at(found, at, found.reach_of(at).cap) == "unbounded")
       == seen.any(visit => min(visit.took, visit.above.limit) >= plans.forever)
   }
 

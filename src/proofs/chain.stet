@@ -4,7 +4,7 @@ part of blame
 
 proof fn no_cap_means_unbounded(found: Analysis, chain: [Size], index: Int, cap: Limit?) {
   require is_slowest_chain(found, chain), 0 <= index < chain.size
-  require is_cap_below(found.system.steps, chain[..index], cap)
+  require is_shortest_limit_on(found.system.steps, chain[..index], cap)
 
   claim is_none_just_if_unbounded(found, chain[index], cap)
 
@@ -25,7 +25,7 @@ proof fn no_cap_means_unbounded(found: Analysis, chain: [Size], index: Int, cap:
 
 proof fn chain_is_a_route(found: Analysis, chain: [Size], index: Int) {
   require is_slowest_chain(found, chain), 0 <= index < chain.size
-  require is_cap_below(found.system.steps, chain[..index], none)
+  require is_shortest_limit_on(found.system.steps, chain[..index], none)
 
   claim has_route_with_no_limit(found.system.steps, found.start, chain[index])
 
@@ -64,7 +64,7 @@ proof fn hang_goes_down(found: Analysis, chain: [Size], index: Int) {
   require found.timings[found.start].wait is :unlimited
 
   claim found.timings[chain[index]].wait is :unlimited
-  claim is_cap_below(found.system.steps, chain[..index], none)
+  claim is_shortest_limit_on(found.system.steps, chain[..index], none)
 
   if index > 0 {
     hang_goes_down(found, chain, index - 1)

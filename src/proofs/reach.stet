@@ -20,7 +20,7 @@ spec fn is_combined(before: Reach?, added: Reach, times: Int, after: Reach?) -> 
   earlier = before else Reach { ..added, runs: 0 }
   reach.runs == earlier.runs + times * added.runs
     and reach.hops == max(earlier.hops, added.hops)
-    and reach.ceiling == looser(earlier.ceiling, added.ceiling)
+    and reach.cap == looser(earlier.cap, added.cap)
 }
 
 spec fn is_passed_down(step: Step, at: Int, before: [Reach?], after: [Reach?]) -> Bool {
@@ -35,7 +35,7 @@ spec fn is_passed_down(step: Step, at: Int, before: [Reach?], after: [Reach?]) -
 proof fn the_start_is_summed_up(steps: [Step], start: Int, reaches: [Reach?]) {
   require reaches.size == steps.size, 0 <= start < steps.size
   require every at, found in reaches {
-    found == if at == start { some(Reach { runs: 1, hops: 0, ceiling: none }) } else { none }
+    found == if at == start { some(Reach { runs: 1, hops: 0, cap: none }) } else { none }
   }
 
   claim sums_up_routes_from(steps, start, reaches, steps.size)
@@ -114,8 +114,7 @@ proof fn attained_below(
       route = Route.down(above, at, index)
       leads_to(steps, start, route, part)
         and (calls_on(steps, above) != reach.hops or calls_on(steps, route) == passed.hops)
-        and (not is_tightest(steps, above, reach.ceiling)
-          or is_tightest(steps, route, passed.ceiling))
+        and (not is_tightest(steps, above, reach.cap) or is_tightest(steps, route, passed.cap))
     }
   }
 }
