@@ -1,5 +1,5 @@
 // Finds the retries that a timeout or a deadline above them could cut off.
-part proofs/budgets, proofs/cutoffs
+part proofs/remainders, proofs/cutoffs
 
 import ./analysis { Analysis }
 import ./durations { Bound, Nanos, shorter }
@@ -12,13 +12,13 @@ import ./time_left {
 }
 
 // The least that can be left of a limit when a step starts. It's none if it can have run out.
-pub data Budget { limit: Limit, left: Nanos? }
+pub data Remainder { limit: Limit, left: Nanos? }
 
 // The call at `at` could lose attempt number `first`, and all that follow it.
 pub data Cutoff {
   at: Size,
   first: Attempts,
-  budget: Budget,
+  remainder: Remainder,
   needs_late_start: Bool,  // It only happens while one of the callers above is retrying.
 }
 
@@ -38,8 +38,8 @@ pub fn find(found: Analysis) -> List<Cutoff> {
 
   claim every cutoff in result { is_true_of(found, cutoff) }
 
-  early = budgets(found, is_late: false)
-  late = budgets(found, is_late: true)
+  early = remainders(found, is_late: false)
+  late = remainders(found, is_late: true)
   reached = found.reached_steps()
   var cutoffs = List<Cutoff>()
   for index, at in reached {
@@ -55,7 +55,7 @@ pub fn find(found: Analysis) -> List<Cutoff> {
 // The first kind of finding points to the limit that a call doesn't fit in. The second would
 // bury it, since a deadline that ends during a caller's retry cuts off everything below. So that's
 // only added where it loses more retries.
-fn cutoffs_at(found: Analysis, at: Size, early: Budget?, late: Budget?) -> List<Cutoff> {
+fn cutoffs_at(found: Analysis, at: Size, early: Remainder?, late: Remainder?) -> List<Cutoff> {
   proved require at < found.system.steps.size
   proved require is_least(found, at, early, is_late: false),
     is_least(found, at, late, is_late: true)
@@ -67,11 +67,11 @@ fn cutoffs_at(found: Analysis, at: Size, early: Budget?, late: Budget?) -> List<
   :call(_, policy) = found.system.steps[at].kind else return cutoffs
   var last_safe = policy.attempts
   for (start, needs_late_start) in [(early, false), (late, true)] {
-    budget = start else continue
-    first = first_cut_off(policy, attempt_time(found, at, policy), budget.left) else continue
+    remainder = start else continue
+    first = first_cut_off(policy, attempt_time(found, at, policy), remainder.left) else continue
     first_retry = max(first, 2)
     if first_retry <= last_safe {
-      cutoffs.push(Cutoff { at, first, budget, needs_late_start })
+      cutoffs.push(Cutoff { at, first, remainder, needs_late_start })
       last_safe = first_retry - 1
     }
   }
@@ -83,12 +83,12 @@ fn attempt_time(found: Analysis, call: Size, policy: Policy) -> Bound {
   shorter(found.timings[found.system.steps[call].parts[0]].wait, policy.timeout)
 }
 
-// The tightest budget that each step can start with, counting its own deadline, or none if there's
+// The least remainder that each step can start with, counting its own deadline, or none if there's
 // no limit. Every call above it is on its last attempt if `is_late`, and otherwise on its first.
-fn budgets(found: Analysis, is_late: Bool) -> List<Budget?> {
+fn remainders(found: Analysis, is_late: Bool) -> List<Remainder?> {
   claim result.size == found.system.steps.size
-  claim every at, budget in result {
-    found.reaches[at] is none or is_least(found, at, budget, is_late)
+  claim every at, remainder in result {
+    found.reaches[at] is none or is_least(found, at, remainder, is_late)
   }
 
   var all = found.system.steps.map(step => fresh(deadline_of(step)))
@@ -110,8 +110,8 @@ fn budgets(found: Analysis, is_late: Bool) -> List<Budget?> {
   all
 }
 
-// Lowers the budget of each of the step's parts to what the step can leave it.
-fn hand_down(found: Analysis, at: Size, is_late: Bool, edit all: List<Budget?>) {
+// Lowers the remainder of each of the step's parts to what the step can leave it.
+fn hand_down(found: Analysis, at: Size, is_late: Bool, edit all: List<Remainder?>) {
   require at < all.size, all.size == found.system.steps.size
 
   claim is_handed_down(
@@ -125,43 +125,43 @@ fn hand_down(found: Analysis, at: Size, is_late: Bool, edit all: List<Budget?>) 
   )
 
   step = found.system.steps[at]
-  var budget = all[at]
+  var remainder = all[at]
   if step.kind is :call(_, policy) {
     if is_late {
-      budget = spend(budget, last_start(policy, attempt_time(found, at, policy)))
+      remainder = spend(remainder, last_start(policy, attempt_time(found, at, policy)))
     }
 
-    budget = tighter(budget, fresh(timeout_of(step)))
+    remainder = tighter(remainder, fresh(timeout_of(step)))
   }
 
   for index, part in step.parts {
     invariant is_handed_down(found, at, (old all)[at], is_late, index, old all, all)
     invariant index == step.parts.size
-      or is_low_enough(found, at, index, (old all)[at], is_late, budget)
+      or is_low_enough(found, at, index, (old all)[at], is_late, remainder)
     invariant index == step.parts.size
-      or budget is none
-      or is_handed(found, at, index, (old all)[at], is_late, budget)
+      or remainder is none
+      or is_handed(found, at, index, (old all)[at], is_late, remainder)
 
-    all[part] = tighter(all[part], budget)
-    if step.kind is not :parallel { budget = spend(budget, found.timings[part].wait) }
+    all[part] = tighter(all[part], remainder)
+    if step.kind is not :parallel { remainder = spend(remainder, found.timings[part].wait) }
   }
 }
 
-fn fresh(limit: Limit?) -> Budget? {
-  limit.map(known => Budget { limit: known, left: known.nanos })
+fn fresh(limit: Limit?) -> Remainder? {
+  limit.map(known => Remainder { limit: known, left: known.nanos })
 }
 
-fn spend(budget: Budget?, time: Bound) -> Budget? {
-  before = try budget
+fn spend(remainder: Remainder?, time: Bound) -> Remainder? {
+  before = try remainder
   left = match (before.left, time) {
     (some(nanos), :at_most(spent)) => Nanos.of(nanos - spent)
     (none, _) | (_, :unlimited) => none
   }
 
-  Budget { limit: before.limit, left }
+  Remainder { limit: before.limit, left }
 }
 
-fn tighter(a: Budget?, b: Budget?) -> Budget? {
+fn tighter(a: Remainder?, b: Remainder?) -> Remainder? {
   first = a else return b
   second = b else return a
   first_left = first.left else return a
@@ -182,29 +182,29 @@ fn first_cut_off(policy: Policy, each: Bound, left: Nanos?) -> Attempts? {
   policy.first_to_overrun(nanos, time)
 }
 
-pub spec fn time_in(budget: Budget) -> Int {
-  if budget.left is some(nanos) { nanos } else { run_out }
+pub spec fn time_in(remainder: Remainder) -> Int {
+  if remainder.left is some(nanos) { nanos } else { run_out }
 }
 
-spec fn leaves_at_most(budget: Budget?, time: Int) -> Bool {
-  budget is some(known) and time_in(known) <= time
+spec fn leaves_at_most(remainder: Remainder?, time: Int) -> Bool {
+  remainder is some(known) and time_in(known) <= time
 }
 
 // No route from any limit leaves the step less time than this, and some route leaves just this.
-spec fn is_least(found: Analysis, at: Int, budget: Budget?, is_late: Bool) -> Bool {
+spec fn is_least(found: Analysis, at: Int, remainder: Remainder?, is_late: Bool) -> Bool {
   (every descent: Descent {
     if descends_to(found, descent, at) {
-      leaves_at_most(budget, left_after(found, descent.limit, descent.route, is_late))
+      leaves_at_most(remainder, left_after(found, descent.limit, descent.route, is_late))
     }
-  }) and if budget is some(known) { can_be_left(found, at, known, is_late) } else { true }
+  }) and if remainder is some(known) { can_be_left(found, at, known, is_late) } else { true }
 }
 
-// Whether some route from the budget's limit to the step at `at` leaves just that much of it.
-pub spec fn can_be_left(found: Analysis, at: Int, budget: Budget, is_late: Bool) -> Bool {
+// Whether some route from the remainder's limit to the step at `at` leaves just that much of it.
+pub spec fn can_be_left(found: Analysis, at: Int, remainder: Remainder, is_late: Bool) -> Bool {
   any descent: Descent {
-    descent.limit == budget.limit
+    descent.limit == remainder.limit
       and descends_to(found, descent, at)
-      and left_after(found, descent.limit, descent.route, is_late) == time_in(budget)
+      and left_after(found, descent.limit, descent.route, is_late) == time_in(remainder)
   }
 }
 
@@ -230,9 +230,9 @@ pub spec fn is_true_of(found: Analysis, cutoff: Cutoff) -> Bool {
   step = found.system.steps.get(cutoff.at) else return false
   :call(_, policy) = step.kind else return false
   first_retry = max(cutoff.first, 2)
-  is_least(found, cutoff.at, cutoff.budget, cutoff.needs_late_start)
+  is_least(found, cutoff.at, cutoff.remainder, cutoff.needs_late_start)
     and (every attempt in 1..=policy.attempts {
-      overruns(found, cutoff.at, attempt, time_in(cutoff.budget)) == (attempt >= cutoff.first)
+      overruns(found, cutoff.at, attempt, time_in(cutoff.remainder)) == (attempt >= cutoff.first)
     })
     and first_retry <= policy.attempts
     and not (cutoff.needs_late_start and can_overrun(found, cutoff.at, first_retry, is_late: false))

@@ -8,9 +8,9 @@ fn cutoffs_in(text: Str) -> List<Text> {
   start = system.default_start()
   found = analysis.of(system, start)
   find(found).map(cut => {
-    left = cut.budget.left.map(nanos => durations.show(nanos)) else "nothing"
+    left = cut.remainder.left.map(nanos => durations.show(nanos)) else "nothing"
     late = if cut.needs_late_start { ", late" } else { "" }
-    "{found.system.steps[cut.at].line}: {cut.first} by {cut.budget.limit.line} with {left}{late}"
+    "{found.system.steps[cut.at].line}: {cut.first} by {cut.remainder.limit.line} with {left}{late}"
   })
 }
 

@@ -172,7 +172,7 @@ fn describe_cutoff(found: Analysis, cutoff: Cutoff) -> List<Text> {
   }
 
   when = if cutoff.needs_late_start { " if a caller above retries" } else { "" }
-  effect: Text = match cutoff.budget.left {
+  effect: Text = match cutoff.remainder.left {
     some(left) =>
       "can leave {show(left)} for a call that {duration_phrase(found.timings[cutoff.at].needed)}"
     none => "can run out before this call starts"
@@ -180,7 +180,7 @@ fn describe_cutoff(found: Analysis, cutoff: Cutoff) -> List<Text> {
 
   [
     "line {step.line}: {lost} from {step.service} to {name} could be cut off{when},",
-    "  since {limit_name(cutoff.budget.limit)} {effect}.",
+    "  since {limit_name(cutoff.remainder.limit)} {effect}.",
   ]
 }
 

@@ -2,15 +2,15 @@
 // pass gets to a step, it has been through all of that step's callers.
 part of cutoffs
 
-// What holds once the steps from `done` on have handed their budgets down.
-spec fn are_least_from(found: Analysis, all: [Budget?], is_late: Bool, done: Int) -> Bool {
-  all.size == found.system.steps.size and every at, budget in all {
+// What holds once the steps from `done` on have handed their remainders down.
+spec fn are_least_from(found: Analysis, all: [Remainder?], is_late: Bool, done: Int) -> Bool {
+  all.size == found.system.steps.size and every at, remainder in all {
     (every descent: Descent {
       if descends_to(found, descent, at) and comes_from(descent.route, done) {
-        leaves_at_most(budget, left_after(found, descent.limit, descent.route, is_late))
+        leaves_at_most(remainder, left_after(found, descent.limit, descent.route, is_late))
       }
     })
-      and if found.reaches[at] is not none and budget is some(known) {
+      and if found.reaches[at] is not none and remainder is some(known) {
         can_be_left(found, at, known, is_late)
       } else {
         true
@@ -18,15 +18,15 @@ spec fn are_least_from(found: Analysis, all: [Budget?], is_late: Bool, done: Int
   }
 }
 
-// Whether the step at `at`, whose budget is `own`, has handed it to its first `count` parts.
+// Whether the step at `at`, whose remainder is `own`, has handed it to its first `count` parts.
 spec fn is_handed_down(
   found: Analysis,
   at: Int,
-  own: Budget?,
+  own: Remainder?,
   is_late: Bool,
   count: Int,
-  before: [Budget?],
-  after: [Budget?],
+  before: [Remainder?],
+  after: [Remainder?],
 ) -> Bool {
   if not 0 <= at < found.system.steps.size { return false }
   parts = found.system.steps[at].parts
@@ -46,14 +46,14 @@ spec fn is_handed_down(
     }
 }
 
-// The part's budget allows for both the step's own budget and its timeout.
+// The part's remainder allows for both the step's own remainder and its timeout.
 spec fn is_low_enough(
   found: Analysis,
   at: Int,
   index: Int,
-  own: Budget?,
+  own: Remainder?,
   is_late: Bool,
-  given: Budget?,
+  given: Remainder?,
 ) -> Bool {
   step = found.system.steps.get(at) else return false
   (if own is some(known) {
@@ -63,42 +63,42 @@ spec fn is_low_enough(
   }) and (if timeout_of(step) is some(limit) { leaves_at_most(given, limit.nanos) } else { true })
 }
 
-// The part's budget is the step's timeout, or what's left of the step's own budget.
+// The part's remainder is the step's timeout, or what's left of the step's own remainder.
 spec fn is_handed(
   found: Analysis,
   at: Int,
   index: Int,
-  own: Budget?,
+  own: Remainder?,
   is_late: Bool,
-  given: Budget?,
+  given: Remainder?,
 ) -> Bool {
   step = found.system.steps.get(at) else return false
-  budget = given else return false
-  (timeout_of(step) == budget.limit and time_in(budget) == budget.limit.nanos)
+  remainder = given else return false
+  (timeout_of(step) == remainder.limit and time_in(remainder) == remainder.limit.nanos)
     or (own is some(known)
-      and budget.limit == known.limit
-      and time_in(budget) == left_for_part(found, at, index, time_in(known), is_late))
+      and remainder.limit == known.limit
+      and time_in(remainder) == left_for_part(found, at, index, time_in(known), is_late))
 }
 
-proof fn own_deadlines_are_least(found: Analysis, all: [Budget?], is_late: Bool) {
+proof fn own_deadlines_are_least(found: Analysis, all: [Remainder?], is_late: Bool) {
   require all.size == found.system.steps.size
   require every at, step in found.system.steps { all[at] == fresh(deadline_of(step)) }
 
   claim are_least_from(found, all, is_late, all.size)
 
-  prove every at, budget in all {
-    if found.reaches[at] is not none and budget is some(known) {
+  prove every at, remainder in all {
+    if found.reaches[at] is not none and remainder is some(known) {
       can_be_left(found, at, known, is_late)
     }
   } by {
-    if budget is some(known) {
+    if remainder is some(known) {
       descent = Descent { limit: known.limit, owner: at, route: :start }
       prove descends_to(found, descent, at)
     }
   }
 }
 
-proof fn unreached_hands_nothing_down(found: Analysis, at: Int, all: [Budget?], is_late: Bool) {
+proof fn unreached_hands_nothing_down(found: Analysis, at: Int, all: [Remainder?], is_late: Bool) {
   require 0 <= at < all.size, are_least_from(found, all, is_late, at + 1), found.reaches[at] is none
 
   claim are_least_from(found, all, is_late, at)
@@ -135,8 +135,8 @@ proof fn one_more_is_least(
   found: Analysis,
   at: Int,
   is_late: Bool,
-  before: [Budget?],
-  after: [Budget?],
+  before: [Remainder?],
+  after: [Remainder?],
 ) {
   require 0 <= at < before.size,
     are_least_from(found, before, is_late, at + 1),
@@ -172,18 +172,18 @@ proof fn one_more_is_least(
     }
   }
 
-  prove every part, budget in after {
-    if found.reaches[part] is not none and budget is some(known) {
+  prove every part, remainder in after {
+    if found.reaches[part] is not none and remainder is some(known) {
       can_be_left(found, part, known, is_late)
     }
   } by {
     parts = found.system.steps[at].parts
     prove every index in 0..parts.size {
-      if parts[index] == part and is_handed(found, at, index, before[at], is_late, budget) {
-        budget is some(known) and can_be_left(found, part, known, is_late)
+      if parts[index] == part and is_handed(found, at, index, before[at], is_late, remainder) {
+        remainder is some(known) and can_be_left(found, part, known, is_late)
       }
     } by {
-      if budget is some(known) {
+      if remainder is some(known) {
         handed_can_be_left(found, at, index, before[at], is_late, known)
       }
     }
@@ -194,9 +194,9 @@ proof fn handed_can_be_left(
   found: Analysis,
   at: Int,
   index: Int,
-  own: Budget?,
+  own: Remainder?,
   is_late: Bool,
-  given: Budget,
+  given: Remainder,
 ) {
   require 0 <= at < found.system.steps.size, 0 <= index < found.system.steps[at].parts.size
   require found.reaches[at] is not none, is_handed(found, at, index, own, is_late, given)
