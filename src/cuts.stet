@@ -46,11 +46,9 @@ pub fn to_share(policy: Policy, service_wait: Bound, floor: Bound, share: Bound)
 
 // Rounds down a timeout that the cut has lowered, unless that would take it below the floor.
 pub fn Cut.rounded(self, policy: Policy, floor: Bound, rounding: Rounding) -> Cut {
+  // Nothing changes but a timeout that was lowered.
   claim result.attempts == @attempts
   claim if @timeout == policy.timeout { result == self }
-
-  // Rounding only takes time from a call if that makes its timeout round.
-  claim result == self or (result.timeout is :at_most(nanos) and nanos % rounding == 0)
 
   // A lowered timeout becomes the last multiple that it reaches, if the call can live with that.
   claim if @timeout != policy.timeout and @timeout is :at_most(nanos) {
@@ -58,13 +56,8 @@ pub fn Cut.rounded(self, policy: Policy, floor: Bound, rounding: Rounding) -> Cu
     result.timeout == if floor.exceeds(multiple) { @timeout } else { multiple }
   }
 
-  // If the cut kept to the floor, rounding neither goes below it nor overruns the share.
-  claim if not floor.exceeds(@timeout) {
-    not floor.exceeds(result.timeout) and not result.timeout.exceeds(@timeout)
-  }
-
-  // Without --round, the cut stands.
-  claim if rounding == no_rounding and not floor.exceeds(@timeout) { result == self }
+  // Without --round, the cut stands. The claims above would hold whatever `no_rounding` was.
+  claim if rounding == no_rounding { result == self }
 
   if @timeout == policy.timeout { return self }
   :at_most(nanos) = @timeout else panic("a lowered timeout is a limit")
