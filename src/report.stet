@@ -2,7 +2,7 @@
 import printf
 import unicode
 import ./analysis { Analysis }
-import ./blame { GiveUp, is_shortest_limit_on, is_none_just_if_unbounded }
+import ./blame { GiveUp, is_none_just_if_unbounded, is_shortest_limit_on, is_slowest_chain }
 import ./cutoffs { Cutoff }
 import ./durations { show }
 import ./limit { Limit }
@@ -101,33 +101,71 @@ spec fn gives_count(found: Analysis, at: Int, line: Str) -> Bool {
 
 fn chain_table(found: Analysis) -> List<Text> {
   rows: List<List<Text>> = [["line", "step", "wait", "why"]]
-  table_lines(rows + chain_rows(found), [:right, :left, :right])
+  table_lines(rows + chain_rows(found, blame.slowest_chain(found)), [:right, :left, :right])
 }
 
-fn chain_rows(found: Analysis) -> List<List<Text>> {
-  spec slowest = blame.slowest_chain(found)
-  spec cited = blame.caps_along(found, slowest)
-  claim result.size == slowest.size and every index, at in slowest {
-    is_shortest_limit_on(found.system.steps, slowest[..index], cited[index])
-      and gives_wait(found, at, cited[index], result[index])
+// This and `level_rows` use loops, which prove in a second or two. With `filled_by` and `map`,
+// their proofs take half a minute together.
+fn chain_rows(found: Analysis, chain: [Size]) -> List<List<Text>> {
+  proved require is_slowest_chain(found, chain)
+
+  claim result.size == chain.size and every index, cap in blame.caps_along(found, chain) {
+    is_shortest_limit_on(found.system.steps, chain[..index], cap)
+      and gives_wait(found, chain[index], cap, result[index])
   }
 
-  chain = blame.slowest_chain(found)
   caps = blame.caps_along(found, chain)
   var rows = List<List<Text>>()
-  for index, at in chain { rows.push(chain_row(found, at, caps[index])) }
+  for index, at in chain {
+    depth = if found.system.steps[at].kind is :service(_) { 0 } else { 1 }
+    rows.push(step_row(found, at, depth, caps[index], requests: none))
+  }
 
   rows
 }
 
-fn chain_row(found: Analysis, at: Size, cap: Limit?) -> List<Text> {
+fn level_table(found: Analysis) -> List<Text> {
+  rows: List<List<Text>> = [["line", "step", "wait", "requests", "why"]]
+  table_lines(rows + level_rows(found), [:right, :left, :right, :right])
+}
+
+fn level_rows(found: Analysis) -> List<List<Text>> {
+  spec reached = found.reached_steps()
+  claim result.size == reached.size and every index, at in reached {
+    gives_wait(found, at, found.reaches[at]?.cap, result[index])
+      and is_count_text(found, at, result[index][3])
+  }
+
+  var rows = List<List<Text>>()
+  for at in found.reached_steps() {
+    depth = found.system.steps[at].depth
+    rows.push(step_row(found, at, depth, found.reach_of(at).cap, requests_at(found, at)))
+  }
+
+  rows
+}
+
+// A row of either table. `requests` is none for the chain, which has no such column.
+fn step_row(
+  found: Analysis,
+  at: Size,
+  depth: Size,
+  cap: Limit?,
+  take requests: Text?,
+) -> List<Text> {
   proved require is_none_just_if_unbounded(found, at, cap)
 
   claim gives_wait(found, at, cap, result)
+  claim if old requests is some(count) { result[3] == count }
 
   step = found.system.steps[at]
-  name = if step.kind is :service(_) { step_name(step) } else { "  {step_name(step)}" }
-  ["{step.line}", name, wait_at(found, at, cap), reason_at(found, at, cap)]
+  name = "  ".repeat(depth) + step_name(step)
+  wait = wait_at(found, at, cap)
+  why = reason_at(found, at, cap)
+  match take requests {
+    some(count) => ["{step.line}", name, wait, count, why]
+    none => ["{step.line}", name, wait, why]
+  }
 }
 
 // The row has the step's line in its first cell, and that step's wait in its third.
@@ -136,6 +174,25 @@ spec fn gives_wait(found: Analysis, at: Int, cap: Limit?, row: [Text]) -> Bool {
   row.size > 3
     and row[0].bytes == signed_decimal(step.line)
     and is_wait_text(found, at, cap, row[2])
+}
+
+spec fn is_count_text(found: Analysis, at: Int, text: Str) -> Bool {
+  step = found.system.steps.get(at) else return false
+  if step.kind is not :service(_) | :call(_, _) { return text == "" }
+  text.bytes
+    == decimal_with_commas(most_runs(found.system.steps, found.start, at) * attempts_of(step))
+}
+
+// The requests that a service gets, or that a call sends.
+fn requests_at(found: Analysis, at: Size) -> Text {
+  claim is_count_text(found, at, result)
+
+  runs = found.reach_of(at).runs
+  match found.system.steps[at].kind {
+    :service(_) => runs.with_commas()
+    :call(_, policy) => (runs * policy.attempts).with_commas()  // It's part of its service's count.
+    :work(_) | :sequence | :parallel => ""
+  }
 }
 
 fn give_up_line(found: Analysis, give_up: GiveUp) -> Text {
@@ -182,51 +239,6 @@ fn describe_cutoff(found: Analysis, cutoff: Cutoff) -> List<Text> {
     "line {step.line}: {lost} from {step.service} to {name} could be cut off{when},",
     "  since {limit_name(cutoff.remainder.limit)} {effect}.",
   ]
-}
-
-fn level_table(found: Analysis) -> List<Text> {
-  rows: List<List<Text>> = [["line", "step", "wait", "requests", "why"]]
-  table_lines(rows + level_rows(found), [:right, :left, :right, :right])
-}
-
-fn level_rows(found: Analysis) -> List<List<Text>> {
-  spec reached = found.reached_steps()
-  claim result.size == reached.size and every index, at in reached {
-    gives_wait(found, at, found.reaches[at]?.cap, result[index])
-      and is_count_text(found, at, result[index][3])
-  }
-
-  found.reached_steps().map(at => {
-    step = found.system.steps[at]
-    name = "  ".repeat(step.depth) + step_name(step)
-    cap = found.reach_of(at).cap
-    [
-      "{step.line}",
-      name,
-      wait_at(found, at, cap),
-      requests_at(found, at),
-      reason_at(found, at, cap),
-    ]
-  })
-}
-
-spec fn is_count_text(found: Analysis, at: Int, text: Str) -> Bool {
-  step = found.system.steps.get(at) else return false
-  if step.kind is not :service(_) | :call(_, _) { return text == "" }
-  text.bytes
-    == decimal_with_commas(most_runs(found.system.steps, found.start, at) * attempts_of(step))
-}
-
-// The requests that a service gets, or that a call sends.
-fn requests_at(found: Analysis, at: Size) -> Text {
-  claim is_count_text(found, at, result)
-
-  runs = found.reach_of(at).runs
-  match found.system.steps[at].kind {
-    :service(_) => runs.with_commas()
-    :call(_, policy) => (runs * policy.attempts).with_commas()  // It's part of its service's count.
-    :work(_) | :sequence | :parallel => ""
-  }
 }
 
 fn notes(found: Analysis) -> List<Text> {
