@@ -1,6 +1,7 @@
 // Everything that's worked out about one request, before any of it is put into words.
 import ./problem { Problem }
 import ./reach { Reach }
+import ./routes { Route, leads_to }
 import ./topology { Topology }
 import ./waits { Timing }
 
@@ -45,4 +46,18 @@ pub fn Analysis.reached_steps(self) -> List<Size> {
 
 pub fn Analysis.reach_of(self, at: Size) -> Reach {
   @reaches[at] else panic("only the steps that are reached are reported")
+}
+
+pub proof fn part_is_reached(found: Analysis, at: Int, index: Int) {
+  require 0 <= at < found.system.steps.size, 0 <= index < found.system.steps[at].parts.size
+  require found.reaches[at] is not none
+
+  spec part = found.system.steps[at].parts[index]
+  claim found.reaches[part] is not none
+
+  prove every above: Route {
+    if leads_to(found.system.steps, found.start, above, at) {
+      leads_to(found.system.steps, found.start, :down(above, at, index), part)
+    }
+  }
 }

@@ -1,7 +1,7 @@
 // Finds the retries that a timeout or a deadline above them could cut off.
 part proofs/remainders, proofs/cutoffs
 
-import ./analysis { Analysis }
+import ./analysis { Analysis, part_is_reached }
 import ./durations { Bound, Nanos, shorter }
 import ./limit { Limit, deadline_of, timeout_of }
 import ./policy { Attempts, Policy, more_attempts_take_longer, paused }

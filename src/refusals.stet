@@ -1,12 +1,11 @@
 // Chooses and words --fit's refusal of a line that no change can make fit.
 part proofs/refusals
 
-import ./analysis { Analysis }
+import ./analysis { Analysis, part_is_reached }
 import ./durations { Bound, Nanos, show }
 import ./floors { Floor, are_exact, floor_of, is_unknown, is_unknown_time }
 import ./limit { Setting, deadline_of, timeout_of }
 import ./problem { Problem }
-import ./routes { Route, leads_to }
 import ./runs { is_within }
 import ./topology { Topology }
 

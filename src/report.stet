@@ -8,9 +8,8 @@ import ./durations { show }
 import ./limit { Limit }
 import ./reach { attempts_of, is_deepest, most_runs }
 import ./runs { can_hang }
-import ./wording {
-  duration_phrase, is_wait_text, limit_name, only_unlimited_can_hang, reason_at, step_name, wait_at,
-}
+import ./waits { only_unlimited_can_hang }
+import ./wording { duration_phrase, is_wait_text, limit_name, reason_at, step_name, wait_at }
 
 pub fn render(found: Analysis) -> Text {
   claim printable(wait_headline(found)).bytes.is_prefix_of(result.bytes)
@@ -57,7 +56,7 @@ fn wait_headline(found: Analysis) -> Text {
       and result == "A request to {service} can wait up to {show(nanos)}."
   }
 
-  proof only_unlimited_can_hang(found, found.start)
+  proof only_unlimited_can_hang(found.system.steps, found.timings, found.start)
   name = found.system.steps[found.start].service
   match found.timings[found.start].wait {
     :at_most(nanos) => "A request to {name} can wait up to {show(nanos)}."

@@ -4,7 +4,7 @@ part proofs/waits
 import ./durations { Bound, Nanos, longer, shorter }
 import ./policy { Policy, more_attempts_take_longer, paused }
 import ./problem { Problem }
-import ./runs { Run, Span, can_happen, can_take, is_within, waited }
+import ./runs { Run, Span, can_hang, can_happen, can_take, is_within, waited }
 import ./topology { Step, Topology }
 
 pub data Timing {
@@ -123,6 +123,17 @@ pub spec fn is_never_too_long(steps: [Step], timings: [Timing]) -> Bool {
     every span: Span {
       if span.nanos >= 0 and is_within(span.nanos, timing.wait) { can_take(steps, at, span.nanos) }
     }
+  }
+}
+
+pub proof fn only_unlimited_can_hang(steps: [Step], timings: [Timing], at: Int) {
+  require is_never_too_short(steps, timings), is_never_too_long(steps, timings)
+
+  claim if timings.get(at) is some(timing) { can_hang(steps, at) == (timing.wait is :unlimited) }
+
+  if timings.get(at) is some(timing) and timing.wait is :at_most(nanos) {
+    too_long = Span { nanos: nanos + 1 }
+    prove not can_take(steps, at, too_long.nanos)
   }
 }
 

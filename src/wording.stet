@@ -5,8 +5,9 @@ import ./durations { Bound, Nanos, show }
 import ./limit { Limit }
 import ./policy { Policy }
 import ./routes { has_route_with_no_limit }
-import ./runs { Span, can_hang, can_take }
+import ./runs { can_hang }
 import ./topology { Step }
+import ./waits { only_unlimited_can_hang }
 
 pub fn step_name(step: Step) -> Text {
   match step.kind {
@@ -37,7 +38,7 @@ pub fn wait_at(found: Analysis, at: Size, cap: Limit?) -> Text {
     == (can_hang(found.system.steps, at)
       and has_route_with_no_limit(found.system.steps, found.start, at))
 
-  proof only_unlimited_can_hang(found, at)
+  proof only_unlimited_can_hang(found.system.steps, found.timings, at)
   if found.timings[at].wait is :at_most(nanos) { return show(nanos) }
   if cap is some(limit) { "{show(limit.nanos)} cap" } else { "unbounded" }
 }
@@ -102,15 +103,4 @@ pub spec fn is_wait_text(found: Analysis, at: Int, cap: Limit?, text: Str) -> Bo
   timing = found.timings.get(at) else return false
   if timing.wait is :at_most(nanos) { return text == show(nanos) }
   if cap is some(limit) { text == show(limit.nanos) + " cap" } else { text == "unbounded" }
-}
-
-pub proof fn only_unlimited_can_hang(found: Analysis, at: Int) {
-  claim if found.timings.get(at) is some(timing) {
-    can_hang(found.system.steps, at) == (timing.wait is :unlimited)
-  }
-
-  if found.timings.get(at) is some(timing) and timing.wait is :at_most(nanos) {
-    longer = Span { nanos: nanos + 1 }
-    prove not can_take(found.system.steps, at, longer.nanos)
-  }
 }

@@ -19,17 +19,3 @@ proof fn some_line_is_the_obstacle(found: Analysis, target: Int, at: Int) {
     some_line_is_the_obstacle(found, target, parts[index])
   }
 }
-
-proof fn part_is_reached(found: Analysis, at: Int, index: Int) {
-  require 0 <= at < found.system.steps.size, 0 <= index < found.system.steps[at].parts.size
-  require found.reaches[at] is not none
-
-  spec part = found.system.steps[at].parts[index]
-  claim found.reaches[part] is not none
-
-  prove every above: Route {
-    if leads_to(found.system.steps, found.start, above, at) {
-      leads_to(found.system.steps, found.start, :down(above, at, index), part)
-    }
-  }
-}

@@ -122,12 +122,7 @@ proof fn stays_reached(found: Analysis, owner: Int, route: Route, at: Int) {
 
   if route is :down(above, from, index) {
     stays_reached(found, owner, above, from)
-    steps = found.system.steps
-    prove every way: Route {
-      if leads_to(steps, found.start, way, from) {
-        leads_to(steps, found.start, :down(way, from, index), at)
-      }
-    }
+    part_is_reached(found, from, index)
   }
 }
 
