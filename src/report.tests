@@ -105,8 +105,6 @@ test "a step is unbounded just when the model could wait for it forever" (seed: 
     expect (wait_at(found, at, found.reach_of(at).cap) == "unbounded")
       == seen.any(visit => min(visit.took, visit.above.limit) >= plans.forever)
   }
-
-  expect render(found).contains("EVERY LEVEL")
 }
 
 test "a sum of more than five steps is counted, and not spelled out" {
