@@ -1,10 +1,4 @@
-import ./topology
-
-fn analyze(text: Str) -> Analysis {
-  system = topology.parse(text)
-  start = system.default_start()
-  analysis.of(system, start)
-}
+import ./helpers { analyze }
 
 fn chain_lines(text: Str) -> List<Int> {
   found = analyze(text)

@@ -1,12 +1,10 @@
+import ./helpers { analyze }
 import ./model
 import ./plans
-import ./topology
 
 // Each cutoff as its call's line, its first attempt, its limit's line and the time that's left.
 fn cutoffs_in(text: Str) -> List<Text> {
-  system = topology.parse(text)
-  start = system.default_start()
-  found = analysis.of(system, start)
+  found = analyze(text)
   find(found).map(cut => {
     left = cut.remainder.left.map(nanos => durations.show(nanos)) else "nothing"
     late = if cut.needs_late_start { ", late" } else { "" }

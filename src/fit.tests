@@ -1,11 +1,10 @@
 import ./fit_model
+import ./helpers { analyze }
 import ./model { as_bound }
 import ./plans { Plan, forever }
 
 fn fit_a(text: Str, target: Str, round: Str = "1ns") -> Fit {
-  system = topology.parse(text)
-  start = system.find_service("a") else panic("there's an a")
-  of(analysis.of(system, start), durations.parse(target), durations.parse(round))
+  of(analyze(text, from: "a"), durations.parse(target), durations.parse(round))
 }
 
 // The attempts and the timeout of each call, in the file's order.

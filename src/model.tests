@@ -2,15 +2,11 @@
 // long as it can. It plays a plan, so it shares neither the program's reader nor its arithmetic.
 import ./analysis { Analysis }
 import ./durations { Bound }
+import ./helpers
 import ./plans { Plan, forever }
-import ./topology
 
 // What the program makes of the plan's file, for a test to compare with the model.
-pub fn analyze(plan: Plan) -> Analysis {
-  system = topology.parse(plan.text())
-  start = system.find_service("s0") else panic("there's an s0")
-  analysis.of(system, start)
-}
+pub fn analyze(plan: Plan) -> Analysis { helpers.analyze(plan.text(), from: "s0") }
 
 pub fn as_bound(time: Int) -> Bound {
   if time >= forever { :unlimited } else { :at_most(time) }

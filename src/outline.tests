@@ -1,10 +1,8 @@
 import unicode
+import ./helpers { verdict }
 import ./plans
 
-fn refusal(text: Str) -> Text {
-  _ = parse(text) catch problem { return "{problem.line}: {problem.message}" }
-  "accepted"
-}
+fn refusal(text: Str) -> Text { verdict(() => parse(text)) }
 
 test "indentation decides what each step belongs to" {
   text = """

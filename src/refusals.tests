@@ -1,15 +1,11 @@
 import ./fit_model
+import ./helpers { analyze, verdict }
 import ./model
 
 fn refusal(text: Str, target: Str = "10s") -> Text {
-  system = topology.parse(text)
-  found = analysis.of(system, system.find_service("a") else panic("there's an a"))
+  found = analyze(text, from: "a")
   nanos = durations.parse(target)
-  check(found, floors.of(system), nanos) catch problem {
-    return "{problem.line}: {problem.message}"
-  }
-
-  "accepted"
+  verdict(() => check(found, floors.of(found.system), nanos))
 }
 
 test "a call's own limits are never refused over a need that nobody wrote" {

@@ -1,13 +1,11 @@
+import ./helpers { analyze }
 import ./model
 import ./plans
 import ./printed
-import ./topology
 
 // The report's lines, without the padding between columns.
 fn lines_for(text: Str) -> List<Text> {
-  system = topology.parse(text)
-  start = system.default_start()
-  render(analysis.of(system, start)).lines().map(line => line.words().list().join(" "))
+  render(analyze(text)).lines().map(line => line.words().list().join(" "))
 }
 
 test "a wait with no limit above or below it is unbounded" {

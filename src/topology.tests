@@ -1,11 +1,9 @@
+import ./helpers { verdict }
 import ./model { as_bound }
 import ./plans { Planned }
 import ./policy { Policy }
 
-fn refusal(text: Str) -> Text {
-  _ = parse(text) catch problem { return "{problem.line}: {problem.message}" }
-  "accepted"
-}
+fn refusal(text: Str) -> Text { verdict(() => parse(text)) }
 
 fn Topology.start_name(self) -> Str { @steps[@default_start()].service }
 

@@ -1,3 +1,4 @@
+import ./helpers { service_named }
 import ./model
 import ./plans
 
@@ -5,7 +6,7 @@ import ./plans
 fn wait_for(text: Str) -> Text {
   system = topology.parse(text)
   timings = worst_cases(system) catch problem { return "overflow on line {problem.line}" }
-  match timings[system.find_service("a") else panic("there's an a")].wait {
+  match timings[service_named(system, "a")].wait {
     :at_most(nanos) => durations.show(nanos)
     :unlimited => "no limit"
   }
