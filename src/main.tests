@@ -190,30 +190,30 @@ fn expect_fit(text: Str, options: Str, list: [Str], edits: [(Str, Str)], from: S
     == CommandResult { stdout: "{list.join("\n")}\n\n{report}" }
 }
 
-test "--fit lowers retries at every level" with scenarios {
-  text = """
-    service gateway deadline 10s
-      call auth timeout 500ms
-      parallel
-        call orders timeout 3s retries 3 pause 100ms, 200ms, 400ms
-        call ads
-    service auth
-      work 50ms
-    service ads
-      work 800ms
-    service orders
-      work 20ms
-      call postgres timeout 2s retries 2 pause 100ms
-    service postgres
-    """
+const gateway = """
+  service gateway deadline 10s
+    call auth timeout 500ms
+    parallel
+      call orders timeout 3s retries 3 pause 100ms, 200ms, 400ms
+      call ads
+  service auth
+    work 50ms
+  service ads
+    work 800ms
+  service orders
+    work 20ms
+    call postgres timeout 2s retries 2 pause 100ms
+  service postgres
+  """
 
+test "--fit lowers retries at every level" with scenarios {
   list = [
     "TO FIT IN 7s",
     "  line 4: gateway to orders: retries 3 -> 1",
     "  line 12: orders to postgres: retries 2 -> 0",
   ]
   edits = [("retries 3", "retries 1"), ("retries 2", "retries 0")]
-  with_tool(() => expect_fit(text, "7s", list, edits))
+  with_tool(() => expect_fit(gateway, "7s", list, edits))
 }
 
 test "--fit gives each call what it needs, and the rest one share" with scenarios {
@@ -293,6 +293,15 @@ test "a name in the list of changes can't control a terminal" {
   expect text.contains("timeout none -> 1s") and not text.has(0x1b) and not text.has(7)
 }
 
+// The line and the message that --fit refuses the file with, which --round mustn't change.
+fn fit_refusal(text: Str, target: Str) -> Text {
+  result = run_command("- --fit {target}", input: text)
+  expect result.exit_code == 1 and result.stdout == ""
+  expect result.stderr.starts_with("standard input:")
+  expect run_command("- --fit {target} --round 100ms", input: text) == result
+  result.stderr.lines()[0].trim_prefix("standard input:")
+}
+
 test "a file that can't be fitted gets its line, and no report" with scenarios {
   with_tool(
     () => for (input, target, start) in [
@@ -314,10 +323,7 @@ test "a file that can't be fitted gets its line, and no report" with scenarios {
       ("service a\n call b attempts 9223372036854775807\n call b\nservice b", "1s", "4: overflow"),
       ("service a\n call b timeout 2000000h retries 1\nservice b", "1s", "2: overflow"),
     ] {
-      result = run_command("- --fit {target}", input: input)
-      expect result.exit_code == 1 and result.stdout == ""
-      expect result.stderr.starts_with("standard input:{start}")
-      expect run_command("- --fit {target} --round 100ms", input: input) == result
+      expect fit_refusal(input, target).starts_with(start)
     }
   )
 }
@@ -326,13 +332,6 @@ test "--fit accepts a call whose deadline is shorter than the default need" with
   text = "service api\n  call db deadline 50ms\nservice db\n"
   list = ["TO FIT IN 1h", "  line 2: api to db: timeout none -> 50ms"]
   with_tool(() => expect_fit(text, "1h", list, [("call db", "call db timeout 50ms")]))
-}
-
-// The first line of what --fit says when it refuses the file.
-fn fit_refusal(text: Str, target: Str) -> Text {
-  result = run_command("- --fit {target}", input: text)
-  expect result.exit_code == 1 and result.stdout == ""
-  result.stderr.lines()[0].trim_prefix("standard input:")
 }
 
 test "a refusal says when a default need is the obstacle" with scenarios {
@@ -363,9 +362,14 @@ test "--fit passes over a line that's too short if one under it is too" with sce
   })
 }
 
+// Each is written straight after an option's name.
+const bad_durations: List<Text> = [
+  " 0", " 0.1ns", " -1s", "=-0", " 7", " 1d", " none", " 2562048h", "=", "",
+]
+
 test "a duration to fit in has to be above 0, whatever is in the file" with scenarios {
   with_tool(
-    () => for value in [" 0", " 0.1ns", " -1s", "=-0", " 7", " 1d", " none", " 2562048h", "=", ""] {
+    () => for value in bad_durations {
       result = run_command("bad --fit{value}")
       expect result.exit_code == 2 and result.stdout == "" and result.stderr.contains("--fit")
     }
@@ -373,29 +377,13 @@ test "a duration to fit in has to be above 0, whatever is in the file" with scen
 }
 
 test "--round rounds the timeouts at every level" with scenarios {
-  text = """
-    service gateway deadline 10s
-      call auth timeout 500ms
-      parallel
-        call orders timeout 3s retries 3 pause 100ms, 200ms, 400ms
-        call ads
-    service auth
-      work 50ms
-    service ads
-      work 800ms
-    service orders
-      work 20ms
-      call postgres timeout 2s retries 2 pause 100ms
-    service postgres
-    """
-
   list = [
     "TO FIT IN 1.5s",
     "  line 4: gateway to orders: timeout 3s -> 1.4s, retries 3 -> 0",
     "  line 12: orders to postgres: timeout 2s -> 1.3s, retries 2 -> 0",
   ]
   edits = [("3s retries 3", "1.4s retries 0"), ("2s retries 2", "1.3s retries 0")]
-  with_tool(() => expect_fit(text, "1.5s --round 100ms", list, edits))
+  with_tool(() => expect_fit(gateway, "1.5s --round 100ms", list, edits))
 }
 
 test "--round leaves a timeout that wasn't lowered, even if its retries were" with scenarios {
@@ -499,8 +487,7 @@ test "--round may land on a floor, and fitting carries on from an unrounded cut"
 test "--round needs --fit and a duration above 0, whatever is in the file" with scenarios {
   file = each("bad", "-")
   with_tool(() => {
-    values = [" 0", " 0.1ns", " -1s", "=-0", " 7", " 1d", " none", " 2562048h", "=", ""]
-    for options in values.map(value => "--fit 2s --round{value}") + ["--round 100ms"] {
+    for options in bad_durations.map(value => "--fit 2s --round{value}") + ["--round 100ms"] {
       result = run_command("{file} {options}", input: example_file)
       expect result.exit_code == 2 and result.stdout == ""
       expect result.stderr.lines()[0].contains("--round")
