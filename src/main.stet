@@ -89,7 +89,7 @@ fn analyze(input: [u8], start_name: Text?) -> Analysis {
   analysis.of(system, start)
 }
 
-fn calculate(
+pub fn calculate(
   input: [u8],
   start_name: Text?,
   target: Nanos? = none,
