@@ -39,7 +39,7 @@ Options is cli.Cli {
   file as "FILE", start as "--from SERVICE", fit as "--fit DURATION", round as "--round DURATION"
 }
 
-const example_file: [u8] = embed "example.txt"
+pub const example_file: [u8] = embed "example.txt"
 
 data UnknownStart { name: Text }
 data BadDurationOption {}

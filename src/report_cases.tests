@@ -1,6 +1,28 @@
 // Whole reports, exactly as the command prints them.
 import server/scenarios { CommandResult, run_command, write_file }
 import ./main { with_tool }
+import ./plans
+import ./printed
+
+const example_report: [u8] = embed "../test/example.out"
+
+test "the example that's printed gives its report" with scenarios {
+  with_tool(() => {
+    expect run_command("-", input: run_command("--example").stdout)
+      == CommandResult { stdout: example_report.utf8_lossy() }
+  })
+}
+
+test "all that's printed about a random system is what the model saw" (seed: u64) with scenarios {
+  with_tool(
+    () => for offset in 0..5 {
+      plan = plans.random_plan(seed +% u64(offset))
+      result = run_command("- --from s0", input: plan.text())
+      expect result.exit_code == 0 and result.stderr == ""
+      printed.check_report(plan, result.stdout)
+    }
+  )
+}
 
 test "the whole report on an unbounded wait" with scenarios {
   text = """
