@@ -69,7 +69,6 @@ fn link(entries: [Entry]) -> Topology {
 
   var positions = List.filled(entries.size, Size(0))
   for position, at in order {
-    invariant positions.size == entries.size
     invariant every done in order[..position] {
       positions[done] < position and order[positions[done]] == done
     }
@@ -77,13 +76,8 @@ fn link(entries: [Entry]) -> Topology {
     positions[at] = position
   }
 
-  prove every at in 0..entries.size { order.has(u32(at)) }
   prove every at in 0..entries.size { positions[at] < order.size and order[positions[at]] == at }
   steps = order.map(at => step_of(entries[at], parts[at].map(part => positions[part])))
-  prove every at, entry in entries {
-    steps[positions[at]].line == entry.statement.line
-      and steps[positions[at]].kind == entry.statement.kind
-  }
 
   prove every at, entry in entries { is_step_for(entries, entry, steps, steps[positions[at]]) }
   Topology { steps }
